@@ -1,0 +1,73 @@
+// The speaking order: who gives each speech, and when the other side can next answer it.
+import unicode
+import ./mistakes { Invalid }
+import ./names
+
+pub data Speech { name: Text, side: Text }
+
+// Elsewhere, a speech is identified by its position in `speeches`.
+pub type Order { pub readonly speeches: List<Speech>, positions: Map<Text, Size> }
+
+// One chance to answer: the speeches that one side gives in a row, from `first` to `last`.
+pub data Turn { first: Int, last: Int }
+
+table Preset | speeches: Str {
+  policy     | "1AC=aff 1NC=neg 2AC=aff 2NC=neg 1NR=neg 1AR=aff 2NR=neg 2AR=aff"
+  ld         | "1AC=aff 1NC=neg 1AR=aff 2NR=neg 2AR=aff"
+}
+
+// Reads a preset's name, or a list such as "PM=gov LO=opp".
+pub fn parse(text: Str) -> Order {
+  preset = Preset.from_name(unicode.trim(text).lower_ascii())
+  entries = unicode.words(if preset is some(known) { known.speeches } else { text })
+  var order = Order { speeches: [], positions: Map() }, sides = Map<Text, Text>()
+  for entry in entries {
+    (name, side) = parse_entry(entry)
+    if order.find(name) is not none { fail Invalid { message: "the order lists {name} twice" } }
+
+    // A side keeps the spelling that it first had.
+    spelling = copy sides.get_or_insert(names.key(side), side)
+    order.positions[names.key(name)] = order.speeches.size
+    order.speeches.push(Speech { name, side: spelling })
+  }
+
+  if sides.size != 2 {
+    fail Invalid { message: "the order needs exactly two sides, but has {sides.size}" }
+  }
+
+  order
+}
+
+fn parse_entry(entry: Str) -> (Str, Str) {
+  if entry.cut('=') is (name, some(side)) and names.is_valid(name) and names.is_valid(side) {
+    return (name, side)
+  }
+
+  fail Invalid {
+    message: "can't read '{entry}': the order is policy, ld, or a list like PM=gov LO=opp",
+  }
+}
+
+pub fn Order.find(self, name: Str) -> Size? { @positions.get(names.key(name)) }
+
+pub fn Order.side(self, speech: Int) -> Str { @speeches[speech].side }
+
+// Returns the other side's next chance to answer a speech, or none if it doesn't speak again.
+pub fn Order.next_turn(self, speech: Int) -> Turn? {
+  require 0 <= speech < @speeches.size
+  claim (result is none) == every later in speech..@speeches.size { @side(later) == @side(speech) }
+  claim if result is some(turn) {
+    speech < turn.first <= turn.last < @speeches.size
+      and (every between in speech..turn.first { @side(between) == @side(speech) })
+      and (every inside in turn.first..=turn.last { @side(inside) != @side(speech) })
+      and (turn.last + 1 == @speeches.size or @side(turn.last + 1) == @side(speech))
+  }
+
+  var first = speech
+  while first < @speeches.size and @side(first) == @side(speech) { first += 1 }
+  if first == @speeches.size { return none }
+
+  var last = first
+  while last + 1 < @speeches.size and @side(last + 1) != @side(speech) { last += 1 }
+  Turn { first, last }
+}
