@@ -1,0 +1,112 @@
+// Reads the lines of a flow file. Whether a code names a real note is left to the graph.
+import unicode
+import ./mistakes { Invalid, Mistake, Mistakes }
+import ./names
+import ./order { Order }
+
+// As in 1AC.3. The speech also gives the side, through the speaking order.
+pub data Code { speech: Text, number: Int }
+
+pub type Relation = answers | repeats
+
+pub data Link { relation: Relation, target: Code }
+pub data Note { line: Int, code: Code, links: List<Link>, text: Text }
+pub data Flow { order: Order, notes: List<Note> }
+
+pub fn parse(text: Str) -> Flow {
+  var speaking_order: Order? = none, has_order_line = false
+  var notes = List<Note>(), mistakes = List<Mistake>()
+  for index, written in text.lines() {
+    line = index + 1
+    content = unicode.trim(written)
+    if content.is_empty() or content.starts_with("#") { continue }
+
+    {
+      (head, some(body)) = content.cut(':') else fail Invalid {
+        message: "expected codes, a colon and text, as in '1NC.1 >1AC.2: no link'",
+      }
+
+      match words(head) {
+        [keyword] if keyword.equals_no_case_ascii("order") => {
+          if has_order_line { fail Invalid { message: "the order is given twice" } }
+          has_order_line = true
+          speaking_order = order.parse(body)
+        }
+        codes => notes.push(parse_note(line, codes, body))
+      }
+    } catch Invalid { message } {
+      mistakes.push(Mistake { line, message })
+    }
+  }
+
+  if not has_order_line {
+    mistakes.insert(0, Mistake { line: 1, message: "no speaking order: add 'order: policy', say" })
+  }
+
+  if speaking_order is some(order) and mistakes.is_empty() { return Flow { order, notes } }
+  fail Mistakes { all: mistakes }
+}
+
+// Commas between codes are optional.
+fn words(text: Str) -> List<Str> {
+  unicode.split_where(text, c => c.is_space() or c == ',').filter(word => not word.is_empty())
+}
+
+fn parse_note(line: Int, codes: [Str], body: Str) -> Note {
+  first = codes.first() else fail Invalid { message: "a note starts with its code, such as 1AC.1" }
+  code = parse_code(first)
+    else fail Invalid { message: "can't read '{first}': a note's code looks like 1AC.1" }
+
+  // Such a link would be lost without a word, and its point reported as dropped.
+  if words(body).first_where(is_link) is some(link) {
+    fail Invalid { message: "'{link}' is in the note's text: links go before the colon" }
+  }
+
+  Note { line, code, links: parse_links(codes[1..]), text: unicode.trim(body) }
+}
+
+// Each > or ^ applies to all of the codes up to the next one.
+fn parse_links(codes: [Str]) -> List<Link> {
+  var links = List<Link>(), current: Relation? = none, is_target_due = false
+  for word in codes {
+    (sign, rest) = cut_sign(word)
+    if sign is not none {
+      if is_target_due { break }
+      current = sign
+    }
+
+    is_target_due = rest.is_empty()
+    if is_target_due { continue }
+
+    relation = current
+      else fail Invalid { message: "put > (answers) or ^ (repeats) before '{word}'" }
+    links.push(Link { relation, target: parse_target(rest) })
+  }
+
+  if is_target_due { fail Invalid { message: "a > or ^ has no point after it" } }
+  links
+}
+
+fn cut_sign(word: Str) -> (Relation?, Str) {
+  if word.strip_prefix(">") is some(rest) { return (:answers, rest) }
+  if word.strip_prefix("^") is some(rest) { return (:repeats, rest) }
+  (none, word)
+}
+
+// Ordinary text, such as >50% or >1.5, isn't taken for a link.
+fn is_link(word: Str) -> Bool {
+  (sign, rest) = cut_sign(word)
+  sign is not none
+    and parse_code(rest) is some(code)
+    and code.speech.char_list().any(c => unicode.is_letter(c))
+}
+
+fn parse_target(word: Str) -> Code {
+  parse_code(word) else fail Invalid { message: "can't read '{word}': a point looks like 1AC.1" }
+}
+
+fn parse_code(word: Str) -> Code? {
+  (speech, digits) = word.cut('.')
+  if not names.is_valid(speech) { return none }
+  Code { speech, number: try (try digits).parse_digits(10) }
+}

@@ -1,0 +1,59 @@
+fn note_from(line: Str) -> Note { parse("order: ld\n{line}").notes[0] }
+
+fn mistakes_in(text: Str) -> List<Text> {
+  _ = parse(text) catch e {
+    return e.all.map(mistake => "{mistake.line}: {mistake.message}")
+  }
+
+  []
+}
+
+fn refusal(line: Str) -> Text { mistakes_in("order: ld\n{line}").join("\n") }
+
+fn link(relation: Relation, speech: Str, number: Int) -> Link {
+  Link { relation, target: Code { speech, number } }
+}
+
+test "a note has a code, links and text" {
+  expect note_from("  1AR.2 ^1AC.1 >1NC.3: extend: it's >50%, or >1.5 ") == Note {
+    line: 2,
+    code: Code { speech: "1AR", number: 2 },
+    links: [link(:repeats, "1AC", 1), link(:answers, "1NC", 3)],
+    text: "extend: it's >50%, or >1.5",
+  }
+}
+
+test "a sign applies to every code after it" {
+  codes = each(">1AC.1,1AC.3", ">1AC.1 >1AC.3", "> 1AC.1, 1AC.3", ">1AC.1\t1AC.03")
+  expect note_from("1NC.1 {codes}:").links == [link(:answers, "1AC", 1), link(:answers, "1AC", 3)]
+}
+
+test "comments, blank lines and Windows files are read" {
+  flow = parse("\u{feff}# Round 1\r\n\r\n1AC.1: plan #1\r\nOrder: ld\r\n")
+  expect flow.notes.map(note => (note.line, note.text)) == [(3, "plan #1")]
+}
+
+test "a line that can't be read says why" {
+  expect refusal("1AC.1 plan")
+    == "2: expected codes, a colon and text, as in '1NC.1 >1AC.2: no link'"
+  expect refusal(": plan") == "2: a note starts with its code, such as 1AC.1"
+  code = each("1AC", "1AC.", ".1", "1AC.-1", "1AC.1-2", "1AC.99999999999999999999")
+  expect refusal("{code}: plan") == "2: can't read '{code}': a note's code looks like 1AC.1"
+}
+
+test "a link that can't be read says why" {
+  expect refusal("1NC.1 1AC.1: no") == "2: put > (answers) or ^ (repeats) before '1AC.1'"
+  expect refusal("1NC.1 >1AC.x: no") == "2: can't read '1AC.x': a point looks like 1AC.1"
+  expect refusal(each("1NC.1 >: no", "1NC.1 > ^1AC.1: no")) == "2: a > or ^ has no point after it"
+  expect refusal("1NC.1: >1AC.1 no")
+    == "2: '>1AC.1' is in the note's text: links go before the colon"
+}
+
+test "a flow has one order, and every bad line is reported" {
+  expect mistakes_in("") == ["1: no speaking order: add 'order: policy', say"]
+  expect mistakes_in("order: a=x\norder: ld\n: plan") == [
+    "1: the order needs exactly two sides, but has 1",
+    "2: the order is given twice",
+    "3: a note starts with its code, such as 1AC.1",
+  ]
+}
