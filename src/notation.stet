@@ -7,7 +7,14 @@ import ./order { Order }
 // As in 1AC.3. The speech also gives the side, through the speaking order.
 pub data Code { speech: Text, number: Int }
 
-pub type Relation = answers | repeats
+pub Code is Shown {
+  fn text(self) -> Text { "{@speech}.{@number}" }
+}
+
+pub table Relation | verb: Str {
+  answers | "answer"
+  repeats | "repeat"
+}
 
 pub data Link { relation: Relation, target: Code }
 pub data Note { line: Int, code: Code, links: List<Link>, text: Text }

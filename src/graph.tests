@@ -1,0 +1,48 @@
+fn linked(notes: Str) -> Graph { link(notation.parse("order: policy\n{notes}")) }
+
+fn mistakes_in(notes: Str) -> List<Text> {
+  _ = linked(notes) catch e {
+    return e.all.map(mistake => "{mistake.line}: {mistake.message}")
+  }
+
+  []
+}
+
+test "notes are put in speaking order, wherever they are in the file" {
+  graph = linked("2AC.1 ^1ac.10 >1NC.1:\n1AC.10:\n1NC.1 >1AC.10 1AC.2 1AC.10:\n1ac.2:")
+  expect graph.code(0).text() == "1AC.2" and graph.code(1).text() == "1AC.10"
+  expect graph.notes[2].answers == Set.of<Size>([0, 1]) and graph.notes[2].repeats.is_empty()
+  expect graph.notes[3].answers.keys() == [2] and graph.notes[3].repeats.keys() == [1]
+}
+
+test "a reference to a missing point is an error" {
+  sign = each(">", "^")
+  expect mistakes_in("1NC.1 {sign}1AC.1:") == ["2: 1AC.1 is missing: no note has that code"]
+  expect mistakes_in("1NC.1 {sign}3AC.1:") == ["2: 3AC.1 can't exist: the order has no speech 3AC"]
+}
+
+test "a reference to a later point is an error, even if it's higher in the file" {
+  expect mistakes_in("2AC.1:\n1NC.1 >2AC.1:")
+    == ["3: 1NC.1 can't answer 2AC.1: it comes in a later speech"]
+  expect mistakes_in("1AC.1 ^2AC.1:\n2AC.1:")
+    == ["2: 1AC.1 can't repeat 2AC.1: it comes in a later speech"]
+}
+
+test "a note can't link within its own speech" {
+  expect mistakes_in("1AC.1 ^1AC.1:\n1AC.2 ^1AC.1:") == [
+    "2: 1AC.1 can't repeat 1AC.1: it's in the same speech",
+    "3: 1AC.2 can't repeat 1AC.1: it's in the same speech",
+  ]
+}
+
+test "a side answers the other's points, and repeats its own" {
+  expect mistakes_in("1AC.1:\n2AC.1 >1AC.1:\n1NC.1 ^1AC.1:") == [
+    "3: 2AC.1 can't answer 1AC.1: it's the same side's point (^ repeats it)",
+    "4: 1NC.1 can't repeat 1AC.1: it's the other side's point (> answers it)",
+  ]
+}
+
+test "a note's own code is new, and names a speech" {
+  expect mistakes_in("1AC.1:\n1ac.01:\nCX.1:")
+    == ["3: 1ac.1 is already on line 2", "4: CX.1 can't exist: the order has no speech CX"]
+}
