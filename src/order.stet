@@ -11,6 +11,8 @@ pub type Order { pub readonly speeches: List<Speech>, positions: Map<Text, Size>
 // One chance to answer: the speeches that one side gives in a row, from `first` to `last`.
 pub data Turn { first: Int, last: Int }
 
+pub fn Turn.has(self, speech: Int) -> Bool { @first <= speech <= @last }
+
 table Preset | speeches: Str {
   policy     | "1AC=aff 1NC=neg 2AC=aff 2NC=neg 1NR=neg 1AR=aff 2NR=neg 2AR=aff"
   ld         | "1AC=aff 1NC=neg 1AR=aff 2NR=neg 2AR=aff"

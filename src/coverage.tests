@@ -1,0 +1,39 @@
+import ./notation
+
+// Sums up what became of one note of a policy round. A semicolon ends each note's codes.
+fn outcome(codes: Str, code: Str) -> Text {
+  round = graph.link(notation.parse("order: policy\n{codes.replace(";", ":\n")}:"))
+  at = List.filled_by(round.notes.size, at => round.code(at).text()).find(code)
+    else panic("the test names a note of its own")
+  finding = judge(round)[at]
+  var summary = match finding.verdict {
+    :covered => "covered"
+    :dropped(turn) => "dropped in {round.order.speeches[turn.last].name}"
+    :last_word => "last word"
+  }
+
+  for other in finding.timely { summary.add(", by {round.code(other)}") }
+  for other in finding.late { summary.add(", late {round.code(other)}") }
+  summary
+}
+
+test "a point is dropped when the next speech doesn't answer it" {
+  round = "1AC.1; 1AC.2; 1NC.1 >1AC.1"
+  expect outcome(round, "1AC.1") == "covered, by 1NC.1"
+  expect outcome(round, "1AC.2") == "dropped in 1NC"
+  expect outcome(round, "1NC.1") == "dropped in 2AC"
+}
+
+test "a late answer doesn't undo a drop" {
+  expect outcome("1AC.1; 2NC.1 >1AC.1", "1AC.1") == "dropped in 1NC, late 2NC.1"
+}
+
+test "either speech of the block can answer" {
+  round = "2AC.1; 2AC.2; 2AC.3; 2NC.1 >2AC.1; 1NR.1 >2AC.2"
+  expect outcome(round, "2AC.1") == "covered, by 2NC.1"
+  expect outcome(round, "2AC.2") == "covered, by 1NR.1"
+  expect outcome(round, "2AC.3") == "dropped in 1NR"
+  expect outcome(round, "2NC.1") == "dropped in 1AR"
+}
+
+test "nobody drops a point from the last speech" { expect outcome("2AR.1", "2AR.1") == "last word" }
