@@ -12,13 +12,21 @@ pub Code is Shown {
 }
 
 pub table Relation | verb: Str {
-  answers | "answer"
-  repeats | "repeat"
+  answers          | "answer"
+  repeats          | "repeat"
 }
 
 pub data Link { relation: Relation, target: Code }
 pub data Note { line: Int, code: Code, links: List<Link>, text: Text }
 pub data Flow { order: Order, notes: List<Note> }
+
+pub fn decode(input: [u8]) -> Str {
+  if input.utf8() is some(text) { return text }
+
+  index = input.split('\n').list().find_where(line => line.utf8() is none)
+    else panic("a line break is never part of a longer character")
+  fail Mistakes { all: [Mistake { line: index + 1, message: "this line isn't UTF-8 text" }] }
+}
 
 pub fn parse(text: Str) -> Flow {
   var speaking_order: Order? = none, has_order_line = false

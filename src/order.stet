@@ -54,6 +54,9 @@ pub fn Order.find(self, name: Str) -> Size? { @positions.get(names.key(name)) }
 
 pub fn Order.side(self, speech: Int) -> Str { @speeches[speech].side }
 
+// The side that speaks first comes first.
+pub fn Order.sides(self) -> List<Text> { Set.of(@speeches.map(speech => speech.side)).keys() }
+
 // Returns the other side's next chance to answer a speech, or none if it doesn't speak again.
 pub fn Order.next_turn(self, speech: Int) -> Turn? {
   require 0 <= speech < @speeches.size

@@ -1,0 +1,89 @@
+// Writes the findings out for a coach to read.
+import printf
+import ./coverage { Finding }
+import ./graph { Graph }
+import ./order { Order, Turn }
+
+// Every note is listed under the heading for its verdict.
+pub fn render(graph: Graph, findings: [Finding]) -> Text {
+  sections = [overview(graph)] + graph.order.sides().map(side => drops(graph, findings, side)) + [
+    section("Covered", entries(graph, findings, at => findings[at].verdict is :covered)),
+    section(
+      "No speech left to answer",
+      entries(graph, findings, at => findings[at].verdict is :last_word),
+    ),
+  ]
+  sections.join("\n")
+}
+
+fn overview(graph: Graph) -> Text {
+  speeches = graph.order.speeches
+  var text = "Order: {speeches.map(speech => speech.name).join(" ")}\n"
+
+  // An unfinished flow would otherwise look like a string of drops, with no hint of the cause.
+  noted = Set.of(graph.notes.map(note => note.speech))
+  var silent = List<Str>()
+  for at, speech in speeches {
+    if not noted.has(at) { silent.push(speech.name) }
+  }
+
+  if not silent.is_empty() {
+    text.add("No notes, so taken as silent: {silent.join(" ")}\n")
+  }
+
+  text
+}
+
+// Lists what one side dropped, under the turn in which it did so.
+fn drops(graph: Graph, findings: [Finding], side: Str) -> Text {
+  var body = "", count = 0, previous: Turn? = none
+  for at, finding in findings {
+    :dropped(turn) = finding.verdict else continue
+    if graph.order.side(turn.first) != side { continue }
+
+    if previous != turn { body.add("  in {turn_name(graph.order, turn)}\n") }
+    previous = turn
+    body.add(entry(graph, finding, at, indent: "    "))
+    count += 1
+  }
+
+  "Dropped by {side}: {count}\n{body}"
+}
+
+fn turn_name(order: Order, turn: Turn) -> Text {
+  order.speeches[turn.first..turn.last + 1].map(speech => speech.name).join("/")
+}
+
+fn section(heading: Str, items: [Text]) -> Text { "{heading}: {items.size}\n{items.join("")}" }
+
+fn entries(graph: Graph, findings: [Finding], is_wanted: fn(Int) -> Bool) -> List<Text> {
+  var items = List<Text>()
+  for at, finding in findings {
+    if is_wanted(at) { items.push(entry(graph, finding, at, indent: "  ")) }
+  }
+
+  items
+}
+
+fn entry(graph: Graph, finding: Finding, at: Int, indent: Str) -> Text {
+  var text = "{indent}{title(graph, at)}\n"
+  for remark in remarks(graph, finding) { text.add("{indent}    {remark}\n") }
+  text
+}
+
+fn title(graph: Graph, at: Int) -> Text {
+  text = printf.replace_control_chars(graph.notes[at].text.replace("\t", " "))
+  if text.is_empty() { "{graph.code(at)}" } else { "{graph.code(at)}  {text}" }
+}
+
+fn remarks(graph: Graph, finding: Finding) -> List<Text> {
+  var lines = List<Text>()
+  if not finding.timely.is_empty() { lines.push("covered by {codes(graph, finding.timely)}") }
+  if not finding.late.is_empty() {
+    lines.push("answered too late by {codes(graph, finding.late)}")
+  }
+
+  lines
+}
+
+fn codes(graph: Graph, notes: [Size]) -> Text { notes.map(at => graph.code(at).text()).join(", ") }
