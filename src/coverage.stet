@@ -1,5 +1,6 @@
 // Decides which notes were covered, and which were dropped.
 import ./graph { Graph }
+import ./lineage { Lineage }
 import ./order { Turn }
 
 pub type Verdict =
@@ -12,21 +13,41 @@ pub data Finding {
   verdict: Verdict,
   timely: List<Size> = [],  // The notes that answered it in the other side's next turn.
   late: List<Size> = [],    // The notes that answered it after that.
+  missed: List<Size> = [],  // The points that it makes, and that went unanswered in that turn.
 }
 
 // Returns a finding for each of the graph's notes.
 pub fn judge(graph: Graph) -> List<Finding> {
-  var responders = List.filled(graph.notes.size, List<Size>())
-  for at, note in graph.notes {
-    for target in note.answers { responders[target].push(at) }
-  }
-
-  List.filled_by(graph.notes.size, at => judge_note(graph, responders[at], at))
+  lineages = lineage.trace_all(graph)
+  responders = responders_by_point(lineages)
+  List.filled_by(graph.notes.size, at => judge_note(graph, responders, lineages[at], at))
 }
 
-fn judge_note(graph: Graph, responders: [Size], at: Int) -> Finding {
+// Lists, for each point, the notes that answer it.
+fn responders_by_point(lineages: [Lineage]) -> List<List<Size>> {
+  var responders = List.filled(lineages.size, List<Size>())
+  for at, each in lineages {
+    for point in each.answers { responders[point].push(at) }
+  }
+
+  responders
+}
+
+// A note that repeats several points is only covered if all of them are answered.
+fn judge_note(graph: Graph, responders: [List<Size>], own: Lineage, at: Int) -> Finding {
   turn = graph.order.next_turn(graph.notes[at].speech) else return Finding { verdict: :last_word }
-  timely = responders.filter(other => turn.has(graph.notes[other].speech))
-  late = responders.filter(other => graph.notes[other].speech > turn.last)
-  Finding { verdict: if timely.is_empty() { :dropped(turn) } else { :covered }, timely, late }
+  points = own.makes.keys().sorted()
+  missed = points.filter(point => {
+    not responders[point].any(other => turn.has(graph.notes[other].speech))
+  })
+
+  var others = Set<Size>()
+  for point in points { others.extend(responders[point]) }
+  answers = others.keys().sorted()
+  Finding {
+    verdict: if missed.is_empty() { :covered } else { :dropped(turn) },
+    timely: answers.filter(other => turn.has(graph.notes[other].speech)),
+    late: answers.filter(other => graph.notes[other].speech > turn.last),
+    missed,
+  }
 }

@@ -37,3 +37,28 @@ test "either speech of the block can answer" {
 }
 
 test "nobody drops a point from the last speech" { expect outcome("2AR.1", "2AR.1") == "last word" }
+
+test "a repeated point has to be answered again" {
+  expect outcome("1AC.1; 1NC.1 >1AC.1; 2AC.1 ^1AC.1", "2AC.1") == "dropped in 1NR"
+}
+
+test "repeating a point doesn't answer what was said against it" {
+  expect outcome("1AC.1; 1NC.1 >1AC.1; 2AC.1 ^1AC.1", "1NC.1") == "dropped in 2AC"
+}
+
+test "a repeat is covered by an answer to it, to its original, or a repeat of an old answer" {
+  link = each(">2AC.1", ">1AC.1", "^1NC.1")
+  expect outcome("1AC.1; 1NC.1 >1AC.1; 2AC.1 ^1AC.1; 1NR.1 {link}", "2AC.1") == "covered, by 1NR.1"
+}
+
+test "answering a repeat doesn't undo the original's drop" {
+  round = "1AC.1; 2AC.1 ^1AC.1; 2NC.1 >2AC.1"
+  expect outcome(round, "1AC.1") == "dropped in 1NC, late 2NC.1"
+  expect outcome(round, "2AC.1") == "covered, by 2NC.1"
+}
+
+test "a note that repeats two points needs both answered" {
+  round = "1AC.1; 1AC.2; 2AC.1 ^1AC.1 1AC.2; 2NC.1 >1AC.1"
+  expect outcome(round, "2AC.1") == "dropped in 1NR, by 2NC.1"
+  expect outcome("{round}; 1NR.1 >1AC.2", "2AC.1") == "covered, by 2NC.1, by 1NR.1"
+}

@@ -17,6 +17,7 @@ import ./report
 //   order: policy               or ld, or a list such as PM=gov LO=opp
 //   1AC.1: text                 point 1 of the speech 1AC
 //   1NC.1 >1AC.1: text          answers 1AC.1
+//   2AC.1 ^1AC.1: text          repeats 1AC.1
 data Options { file: cli.FileOrDash? }
 
 Options is cli.Cli { file as "FILE" }

@@ -30,7 +30,7 @@ test "the report says what each side dropped, and where" with scenarios {
     Dropped by neg: 2
       in 1NC
         1AC.2  The plan cuts emissions
-            answered too late by 2NC.1
+            answered later by 2NC.1
       in 2NC/1NR
         2AC.1  Jobs add-on
 
@@ -47,6 +47,18 @@ test "the report says what each side dropped, and where" with scenarios {
     expect run_command("", input: round) == CommandResult { stdout: expected }
     expect run_command("-", input: round) == CommandResult { stdout: expected }
   })
+}
+
+test "a repeat that's answered in part shows what was left" {
+  output = report_on("order: policy\n1AC.1:\n1AC.2:\n2AC.1 ^1AC.1,1AC.2: both\n1NR.1 >1AC.1:")
+  expect output.contains("""
+      in 2NC/1NR
+        2AC.1  both
+            repeats 1AC.1, 1AC.2
+            answered only in part by 1NR.1
+            left unanswered: 1AC.2
+
+    """)
 }
 
 test "a flow with mistakes gets a line for each, and no report" with scenarios {

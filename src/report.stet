@@ -67,7 +67,7 @@ fn entries(graph: Graph, findings: [Finding], is_wanted: fn(Int) -> Bool) -> Lis
 
 fn entry(graph: Graph, finding: Finding, at: Int, indent: Str) -> Text {
   var text = "{indent}{title(graph, at)}\n"
-  for remark in remarks(graph, finding) { text.add("{indent}    {remark}\n") }
+  for remark in remarks(graph, finding, at) { text.add("{indent}    {remark}\n") }
   text
 }
 
@@ -76,11 +76,19 @@ fn title(graph: Graph, at: Int) -> Text {
   if text.is_empty() { "{graph.code(at)}" } else { "{graph.code(at)}  {text}" }
 }
 
-fn remarks(graph: Graph, finding: Finding) -> List<Text> {
+fn remarks(graph: Graph, finding: Finding, at: Int) -> List<Text> {
   var lines = List<Text>()
-  if not finding.timely.is_empty() { lines.push("covered by {codes(graph, finding.timely)}") }
-  if not finding.late.is_empty() {
-    lines.push("answered too late by {codes(graph, finding.late)}")
+  repeats = graph.notes[at].repeats.keys().sorted()
+  if not repeats.is_empty() { lines.push("repeats {codes(graph, repeats)}") }
+
+  if finding.verdict is :covered { lines.push("covered by {codes(graph, finding.timely)}") }
+  if finding.verdict is :dropped(_) {
+    if not finding.timely.is_empty() {
+      lines.push("answered only in part by {codes(graph, finding.timely)}")
+      lines.push("left unanswered: {codes(graph, finding.missed)}")
+    }
+
+    if not finding.late.is_empty() { lines.push("answered later by {codes(graph, finding.late)}") }
   }
 
   lines
