@@ -10,10 +10,12 @@ fn outcome(codes: Str, code: Str) -> Text {
     :covered => "covered"
     :dropped(turn) => "dropped in {round.order.speeches[turn.last].name}"
     :last_word => "last word"
+    :disallowed => "disallowed"
   }
 
   for other in finding.timely { summary.add(", by {round.code(other)}") }
   for other in finding.late { summary.add(", late {round.code(other)}") }
+  for other in finding.disallowed { summary.add(", new to {round.code(other)}") }
   summary
 }
 
@@ -61,4 +63,39 @@ test "a note that repeats two points needs both answered" {
   round = "1AC.1; 1AC.2; 2AC.1 ^1AC.1 1AC.2; 2NC.1 >1AC.1"
   expect outcome(round, "2AC.1") == "dropped in 1NR, by 2NC.1"
   expect outcome("{round}; 1NR.1 >1AC.2", "2AC.1") == "covered, by 2NC.1, by 1NR.1"
+}
+
+test "a new response in a final speech is disallowed, and rescues nothing" {
+  round = "1AC.1; 2AC.1 ^1AC.1; 1AR.1 ^2AC.1; 2NR.1 >1AR.1"
+  expect outcome(round, "2NR.1") == "disallowed, new to 1AR.1"
+  expect outcome(round, "1AC.1") == "dropped in 1NC"
+  expect outcome(round, "1AR.1") == "dropped in 2NR"
+  expect outcome("1NC.1; 2AR.1 >1NC.1", "2AR.1") == "disallowed, new to 1NC.1"
+}
+
+test "a final speech can carry an answer forward" {
+  links = each("^2NC.1", "^1NC.1", "^2NC.1 >1AR.1", "^1NC.1 >1AC.1")
+  round = "1AC.1; 1NC.1 >1AC.1; 2AC.1 ^1AC.1 >1NC.1; 2NC.1 ^1NC.1 >2AC.1; 1AR.1 ^2AC.1 >2NC.1;"
+    + "2NR.1 {links}; 2AR.1 ^1AR.1 >2NR.1"
+  expect outcome(round, "1AR.1") == "covered, by 2NR.1"
+  expect outcome(round, "2NR.1") == "covered, by 2AR.1"
+  expect outcome(round, "2AR.1") == "last word"
+}
+
+test "an old answer can't smuggle in a response to another point" {
+  round = "2AC.1; 2AC.2; 2NC.1 >2AC.1; 1AR.1 ^2AC.1; 1AR.2 ^2AC.2; 2NR.1 ^2NC.1 >1AR.1 1AR.2"
+  expect outcome(round, "1AR.1") == "covered, by 2NR.1"
+  expect outcome(round, "1AR.2") == "dropped in 2NR"
+  expect outcome(round, "2NR.1") == "dropped in 2AR, new to 1AR.2"
+}
+
+test "a second answer to a point is new, unless it repeats the first" {
+  expect outcome("1AC.1; 1NC.1 >1AC.1; 2NR.1 >1AC.1", "2NR.1") == "disallowed, new to 1AC.1"
+}
+
+test "a response to a point from the speech just before is new too" {
+  round = "1AR.1; 2NR.1 >1AR.1; 2AR.1 >2NR.1"
+  expect outcome(round, "1AR.1") == "dropped in 2NR"
+  expect outcome(round, "2NR.1") == "disallowed, new to 1AR.1"
+  expect outcome(round, "2AR.1") == "disallowed, new to 2NR.1"
 }

@@ -5,19 +5,23 @@
 import ./graph { Graph, Note }
 
 pub data Lineage {
-  makes: Set<Size>,    // The points that the note makes.
-  answers: Set<Size>,  // The points that it answers, in its own right or by carrying forward.
+  makes: Set<Size>,        // The points that the note makes.
+  answers: Set<Size>,      // The points that it answers, in its own right or by carrying forward.
+  disallowed: List<Size>,  // The notes to which it gives a new response in a final speech.
 }
 
 // Returns the lineage of each of the graph's notes.
 pub fn trace_all(graph: Graph) -> List<Lineage> {
   var lineages = List<Lineage>()
-  for note in graph.notes { lineages.push(trace_next(lineages, note)) }
+  for note in graph.notes {
+    lineages.push(trace_next(lineages, note, graph.order.is_final(note.speech)))
+  }
+
   lineages
 }
 
 // A note only links to notes before it, whose lineages are in `earlier`.
-fn trace_next(earlier: [Lineage], note: Note) -> Lineage {
+fn trace_next(earlier: [Lineage], note: Note, is_final: Bool) -> Lineage {
   makes = if note.repeats.is_empty() {
     Set.of<Size>([earlier.size])
   } else {
@@ -25,7 +29,13 @@ fn trace_next(earlier: [Lineage], note: Note) -> Lineage {
   }
 
   carried = answered_by(earlier, note.repeats)
-  Lineage { makes, answers: carried.union(made_by(earlier, note.answers)) }
+  if not is_final {
+    return Lineage { makes, answers: carried.union(made_by(earlier, note.answers)), disallowed: [] }
+  }
+
+  // Here a note answers only what it carries forward, whatever else it names.
+  disallowed = note.answers.keys().filter(target => not carried.has_all(earlier[target].makes))
+  Lineage { makes, answers: carried, disallowed }
 }
 
 fn made_by(lineages: [Lineage], notes: Set<Size>) -> Set<Size> {

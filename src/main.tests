@@ -9,6 +9,8 @@ const round = """
   1NC.1 >1AC.1: The models are wrong
   2AC.1: Jobs add-on
   2NC.1 >1AC.2: Emissions move abroad
+  1AR.1: Emissions stay home
+  2NR.1 >2AC.1: No jobs
   2AR.1:
   """
 
@@ -19,7 +21,7 @@ fn with_tool(scene: fn()) {
 test "the report says what each side dropped, and where" with scenarios {
   expected = """
     Order: 1AC 1NC 2AC 2NC 1NR 1AR 2NR 2AR
-    No notes, so taken as silent: 1NR 1AR 2NR
+    No notes, so taken as silent: 1NR
 
     Dropped by aff: 2
       in 2AC
@@ -27,12 +29,19 @@ test "the report says what each side dropped, and where" with scenarios {
       in 1AR
         2NC.1  Emissions move abroad
 
-    Dropped by neg: 2
+    Dropped by neg: 3
       in 1NC
         1AC.2  The plan cuts emissions
             answered later by 2NC.1
       in 2NC/1NR
         2AC.1  Jobs add-on
+      in 2NR
+        1AR.1  Emissions stay home
+            first made after neg's last chance for a new response
+
+    Disallowed: 1
+      2NR.1  No jobs
+          disallowed: new response to 2AC.1 in a final speech
 
     Covered: 1
       1AC.1  Warming is real

@@ -57,6 +57,18 @@ pub fn Order.side(self, speech: Int) -> Str { @speeches[speech].side }
 // The side that speaks first comes first.
 pub fn Order.sides(self) -> List<Text> { Set.of(@speeches.map(speech => speech.side)).keys() }
 
+// Is this the last speech that its side gives?
+pub fn Order.is_final(self, speech: Int) -> Bool {
+  require 0 <= speech < @speeches.size
+  claim result == every later in speech + 1..@speeches.size { @side(later) != @side(speech) }
+
+  for later in speech + 1..@speeches.size {
+    if @side(later) == @side(speech) { return false }
+  }
+
+  true
+}
+
 // Returns the other side's next chance to answer a speech, or none if it doesn't speak again.
 pub fn Order.next_turn(self, speech: Int) -> Turn? {
   require 0 <= speech < @speeches.size

@@ -10,6 +10,11 @@ test "a side that closes with two speeches is answered in neither" {
   expect parse("PM=gov LO=opp LOR=opp").next_turn(each(1, 2)) is none
 }
 
+test "each side has one final speech, even if it closes with two" {
+  order = parse("PM=gov LO=opp PMR=gov MO=opp LOR=opp")
+  expect List.filled_by(5, speech => order.is_final(speech)) == [false, false, true, false, true]
+}
+
 test "names ignore case, and keep their first spelling" {
   order = parse("PM=Gov LO=Opp pmr=GOV")
   expect order.find("PMR") == 2 and order.find("MG") is none

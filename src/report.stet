@@ -4,15 +4,17 @@ import ./coverage { Finding }
 import ./graph { Graph }
 import ./order { Order, Turn }
 
-// Every note is listed under the heading for its verdict.
+// Every note is listed under the heading for its verdict. One that both repeats a point and adds a
+// disallowed response is listed under Disallowed too.
 pub fn render(graph: Graph, findings: [Finding]) -> Text {
-  sections = [overview(graph)] + graph.order.sides().map(side => drops(graph, findings, side)) + [
-    section("Covered", entries(graph, findings, at => findings[at].verdict is :covered)),
-    section(
-      "No speech left to answer",
-      entries(graph, findings, at => findings[at].verdict is :last_word),
-    ),
-  ]
+  var sections: List<Text> = [overview(graph)]
+  for side in graph.order.sides() { sections.push(drops(graph, findings, side)) }
+  sections.push(section("Disallowed", graph, findings, each => not each.disallowed.is_empty()))
+  sections.push(section("Covered", graph, findings, each => each.verdict is :covered))
+  sections.push(section("No speech left to answer", graph, findings, each => {
+    each.verdict is :last_word
+  }))
+
   sections.join("\n")
 }
 
@@ -54,15 +56,18 @@ fn turn_name(order: Order, turn: Turn) -> Text {
   order.speeches[turn.first..turn.last + 1].map(speech => speech.name).join("/")
 }
 
-fn section(heading: Str, items: [Text]) -> Text { "{heading}: {items.size}\n{items.join("")}" }
-
-fn entries(graph: Graph, findings: [Finding], is_wanted: fn(Int) -> Bool) -> List<Text> {
-  var items = List<Text>()
+fn section(
+  heading: Str,
+  graph: Graph,
+  findings: [Finding],
+  is_listed: fn(Finding) -> Bool,
+) -> Text {
+  var entries = List<Text>()
   for at, finding in findings {
-    if is_wanted(at) { items.push(entry(graph, finding, at, indent: "  ")) }
+    if is_listed(finding) { entries.push(entry(graph, finding, at, indent: "  ")) }
   }
 
-  items
+  "{heading}: {entries.size}\n{entries.join("")}"
 }
 
 fn entry(graph: Graph, finding: Finding, at: Int, indent: Str) -> Text {
@@ -80,15 +85,21 @@ fn remarks(graph: Graph, finding: Finding, at: Int) -> List<Text> {
   var lines = List<Text>()
   repeats = graph.notes[at].repeats.keys().sorted()
   if not repeats.is_empty() { lines.push("repeats {codes(graph, repeats)}") }
+  if not finding.disallowed.is_empty() {
+    lines.push("disallowed: new response to {codes(graph, finding.disallowed)} in a final speech")
+  }
 
   if finding.verdict is :covered { lines.push("covered by {codes(graph, finding.timely)}") }
-  if finding.verdict is :dropped(_) {
+  if finding.verdict is :dropped(turn) {
     if not finding.timely.is_empty() {
       lines.push("answered only in part by {codes(graph, finding.timely)}")
       lines.push("left unanswered: {codes(graph, finding.missed)}")
     }
 
     if not finding.late.is_empty() { lines.push("answered later by {codes(graph, finding.late)}") }
+    if finding.missed.any(point => coverage.came_too_late(graph, point, turn)) {
+      lines.push("first made after {graph.order.side(turn.first)}'s last chance for a new response")
+    }
   }
 
   lines
