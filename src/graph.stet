@@ -1,6 +1,7 @@
 // The argument graph: a flow's notes, with every link resolved and checked.
 import ./mistakes { Invalid, Mistake, Mistakes }
-import ./notation { Code, Flow, Relation }
+import ./names
+import ./notation { Code, Flow, Relation, Span, Target }
 import ./order { Order }
 
 // Elsewhere, a note is identified by its position in `Graph.notes`.
@@ -18,6 +19,9 @@ pub type Graph { pub readonly order: Order, pub readonly notes: List<Note> }
 // Finds a note by its speech and its number.
 type Index = Map<(Size, Int), Size>
 
+// The notes in each group, by the key of its name.
+type Groups = Map<Text, List<Size>>
+
 pub table LinkFault | reason: Str {
   later             | "it comes in a later speech"
   same_speech       | "it's in the same speech"
@@ -34,9 +38,14 @@ pub fn link(flow: Flow) -> Graph {
     graph.notes.push(Note { speech, number: note.code.number, text: note.text })
   }
 
+  groups = find_groups(flow, index, edit mistakes)
   for from, (_, note) in written {
     for each in note.links {
-      graph.connect(from, each.relation, find(flow.order, index, each.target)) catch e {
+      {
+        for to in find_target(flow.order, index, groups, each.target) {
+          graph.connect(from, each.relation, to)
+        }
+      } catch e {
         mistakes.push(Mistake { line: note.line, message: e.message })
       }
     }
@@ -68,6 +77,47 @@ fn in_speaking_order(flow: Flow, edit mistakes: List<Mistake>) -> List<(Size, no
 
   placed.sort_by(((speech, note)) => (speech, note.code.number))
   placed
+}
+
+// A group with a missing member is still defined, so that its uses aren't reported as well.
+fn find_groups(flow: Flow, index: Index, edit mistakes: List<Mistake>) -> Groups {
+  var groups = Groups()
+  for group in flow.groups {
+    key = names.key(group.name)
+    if groups.has(key) {
+      mistakes.push(Mistake { line: group.line, message: "there's already a group {group.name}" })
+      continue
+    }
+
+    var members = List<Size>()
+    for span in group.members {
+      members.extend(find_span(flow.order, index, span)) catch e {
+        mistakes.push(Mistake { line: group.line, message: e.message })
+      }
+    }
+
+    groups[key] = members
+  }
+
+  groups
+}
+
+fn find_target(order: Order, index: Index, groups: Groups, target: Target) -> List<Size> {
+  match target {
+    :span(span) => find_span(order, index, span)
+    :group(name) => groups.get(names.key(name))
+      else fail Invalid { message: "'{name}' is missing: no group has that name" }
+  }
+}
+
+// Every number in the span has to exist, so even a huge one stops at its first gap.
+fn find_span(order: Order, index: Index, span: Span) -> List<Size> {
+  var found = List<Size>()
+  for number in span.first..=span.last {
+    found.push(find(order, index, Code { speech: span.speech, number }))
+  }
+
+  found
 }
 
 fn find_speech(order: Order, code: Code) -> Size {

@@ -46,3 +46,30 @@ test "a note's own code is new, and names a speech" {
   expect mistakes_in("1AC.1:\n1ac.01:\nCX.1:")
     == ["3: 1ac.1 is already on line 2", "4: CX.1 can't exist: the order has no speech CX"]
 }
+
+const five_points = "1AC.1:\n1AC.2:\n1AC.3:\n1AC.4:\n1AC.5:"
+
+test "a group is a list, a range or a name, and holds only what it names" {
+  group = each("1AC.1,1AC.2,1AC.4", "1AC.1-2 1AC.4-4", "Econ")
+  graph = linked("{five_points}\n1NC.1 >{group}:\ngroup econ: 1AC.1-2, 1AC.4")
+  expect graph.notes[5].answers.keys() == [0, 1, 3]
+}
+
+test "a range can't skip a missing point" {
+  expect mistakes_in("1AC.1:\n1AC.3:\n1NC.1 >1AC.1-{each(3, Int.max_value())}:")
+    == ["4: 1AC.2 is missing: no note has that code"]
+}
+
+test "a range can end at the largest number" {
+  top = Int.max_value()
+  expect linked("1AC.{top}:\n1NC.1 >1AC.{top}-{top}:").notes[1].answers.keys() == [0]
+}
+
+test "a named group's points are checked like any others" {
+  expect mistakes_in("group a: 1AC.1 1AC.9\n1AC.1:\n1NC.1 >a:")
+    == ["2: 1AC.9 is missing: no note has that code"]
+  expect mistakes_in("group a: 1AC.1 2AC.1\n1AC.1:\n2AC.1:\n1NC.1 >a:")
+    == ["5: 1NC.1 can't answer 2AC.1: it comes in a later speech"]
+  expect mistakes_in("1AC.1:\ngroup a: 1AC.1\ngroup A: 1AC.1\n1NC.1 >b:")
+    == ["4: there's already a group A", "5: 'b' is missing: no group has that name"]
+}

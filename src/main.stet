@@ -18,6 +18,8 @@ import ./report
 //   1AC.1: text                 point 1 of the speech 1AC
 //   1NC.1 >1AC.1: text          answers 1AC.1
 //   2AC.1 ^1AC.1: text          repeats 1AC.1
+//   1NC.2 >1AC.2-4,1AC.6: text  answers several points at once
+//   group econ: 1AC.2-4         names a group, for >econ or ^econ
 data Options { file: cli.FileOrDash? }
 
 Options is cli.Cli { file as "FILE" }

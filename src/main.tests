@@ -58,6 +58,21 @@ test "the report says what each side dropped, and where" with scenarios {
   })
 }
 
+test "a grouped answer covers its group, and not the point between" {
+  output = report_on("order: ld\n1AC.1:\n1AC.2:\n1AC.3:\n1AC.4:\n1NC.1 >1AC.1-2,1AC.4:")
+  expect output.contains("Dropped by neg: 1\n  in 1NC\n    1AC.3\n\n")
+  expect output.contains("""
+    Covered: 3
+      1AC.1
+          covered by 1NC.1 (grouped)
+      1AC.2
+          covered by 1NC.1 (grouped)
+      1AC.4
+          covered by 1NC.1 (grouped)
+
+    """)
+}
+
 test "a repeat that's answered in part shows what was left" {
   output = report_on("order: policy\n1AC.1:\n1AC.2:\n2AC.1 ^1AC.1,1AC.2: both\n1NR.1 >1AC.1:")
   expect output.contains("""

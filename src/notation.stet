@@ -16,9 +16,14 @@ pub table Relation | verb: Str {
   repeats          | "repeat"
 }
 
-pub data Link { relation: Relation, target: Code }
+// As in 1AC.1-3, which includes both ends. A single code is a span of one.
+pub data Span { speech: Text, first: Int, last: Int } where first <= last
+
+pub type Target = span(Span) | group(Text)
+pub data Link { relation: Relation, target: Target }
 pub data Note { line: Int, code: Code, links: List<Link>, text: Text }
-pub data Flow { order: Order, notes: List<Note> }
+pub data Group { line: Int, name: Text, members: List<Span> }
+pub data Flow { order: Order, notes: List<Note>, groups: List<Group> }
 
 pub fn decode(input: [u8]) -> Str {
   if input.utf8() is some(text) { return text }
@@ -30,7 +35,7 @@ pub fn decode(input: [u8]) -> Str {
 
 pub fn parse(text: Str) -> Flow {
   var speaking_order: Order? = none, has_order_line = false
-  var notes = List<Note>(), mistakes = List<Mistake>()
+  var notes = List<Note>(), groups = List<Group>(), mistakes = List<Mistake>()
   for index, written in text.lines() {
     line = index + 1
     content = unicode.trim(written)
@@ -47,6 +52,9 @@ pub fn parse(text: Str) -> Flow {
           has_order_line = true
           speaking_order = order.parse(body)
         }
+        [keyword, ..] if keyword.equals_no_case_ascii("group") => {
+          groups.push(parse_group(line, words(head)[1..], body))
+        }
         codes => notes.push(parse_note(line, codes, body))
       }
     } catch Invalid { message } {
@@ -58,7 +66,7 @@ pub fn parse(text: Str) -> Flow {
     mistakes.insert(0, Mistake { line: 1, message: "no speaking order: add 'order: policy', say" })
   }
 
-  if speaking_order is some(order) and mistakes.is_empty() { return Flow { order, notes } }
+  if speaking_order is some(order) and mistakes.is_empty() { return Flow { order, notes, groups } }
   fail Mistakes { all: mistakes }
 }
 
@@ -66,6 +74,20 @@ pub fn parse(text: Str) -> Flow {
 fn words(text: Str) -> List<Str> {
   unicode.split_where(text, c => c.is_space() or c == ',').filter(word => not word.is_empty())
 }
+
+fn parse_group(line: Int, heading: [Str], body: Str) -> Group {
+  members = words(body)
+  if heading is [name] and is_group_name(name) and not members.is_empty() {
+    return Group { line, name, members: members.map(word => read_span(word)) }
+  }
+
+  fail Invalid { message: "a group has a name and its points, as in 'group econ: 1AC.1-3 1AC.5'" }
+}
+
+// A bare number, as in >1AC.1,3, is a slip and not a name.
+fn is_group_name(word: Str) -> Bool { names.is_valid(word) and has_letter(word) }
+
+fn has_letter(word: Str) -> Bool { word.char_list().any(c => unicode.is_letter(c)) }
 
 fn parse_note(line: Int, codes: [Str], body: Str) -> Note {
   first = codes.first() else fail Invalid { message: "a note starts with its code, such as 1AC.1" }
@@ -111,13 +133,25 @@ fn cut_sign(word: Str) -> (Relation?, Str) {
 // Ordinary text, such as >50% or >1.5, isn't taken for a link.
 fn is_link(word: Str) -> Bool {
   (sign, rest) = cut_sign(word)
-  sign is not none
-    and parse_code(rest) is some(code)
-    and code.speech.char_list().any(c => unicode.is_letter(c))
+  sign is not none and parse_span(rest) is some(span) and has_letter(span.speech)
 }
 
-fn parse_target(word: Str) -> Code {
-  parse_code(word) else fail Invalid { message: "can't read '{word}': a point looks like 1AC.1" }
+fn parse_target(word: Str) -> Target {
+  if is_group_name(word) { :group(word) } else { :span(read_span(word)) }
+}
+
+fn read_span(word: Str) -> Span {
+  parse_span(word) else fail Invalid {
+    message: "can't read '{word}': a point looks like 1AC.1, and a range like 1AC.1-3",
+  }
+}
+
+fn parse_span(word: Str) -> Span? {
+  (start, end) = word.cut('-')
+  code = try parse_code(start)
+  last = if end is some(digits) { try digits.parse_digits(10) } else { code.number }
+  if last < code.number { return none }
+  Span { speech: code.speech, first: code.number, last }
 }
 
 fn parse_code(word: Str) -> Code? {

@@ -11,7 +11,7 @@ fn mistakes_in(text: Str) -> List<Text> {
 fn refusal(line: Str) -> Text { mistakes_in("order: ld\n{line}").join("\n") }
 
 fn link(relation: Relation, speech: Str, number: Int) -> Link {
-  Link { relation, target: Code { speech, number } }
+  Link { relation, target: :span(Span { speech, first: number, last: number }) }
 }
 
 test "a note has a code, links and text" {
@@ -43,10 +43,17 @@ test "a line that can't be read says why" {
 
 test "a link that can't be read says why" {
   expect refusal("1NC.1 1AC.1: no") == "2: put > (answers) or ^ (repeats) before '1AC.1'"
-  expect refusal("1NC.1 >1AC.x: no") == "2: can't read '1AC.x': a point looks like 1AC.1"
+  target = each("1AC.x", "1AC.3-1", "1AC.1-", "1AC.1-1AC.2", "3")
+  expect refusal("1NC.1 >{target}: no")
+    == "2: can't read '{target}': a point looks like 1AC.1, and a range like 1AC.1-3"
   expect refusal(each("1NC.1 >: no", "1NC.1 > ^1AC.1: no")) == "2: a > or ^ has no point after it"
   expect refusal("1NC.1: >1AC.1 no")
     == "2: '>1AC.1' is in the note's text: links go before the colon"
+}
+
+test "a group needs one name and some points" {
+  expect refusal(each("group: 1AC.1", "group a b: 1AC.1", "group 3: 1AC.1", "group a:"))
+    == "2: a group has a name and its points, as in 'group econ: 1AC.1-3 1AC.5'"
 }
 
 test "a flow has one order, and every bad line is reported" {

@@ -89,7 +89,7 @@ fn remarks(graph: Graph, finding: Finding, at: Int) -> List<Text> {
     lines.push("disallowed: new response to {codes(graph, finding.disallowed)} in a final speech")
   }
 
-  if finding.verdict is :covered { lines.push("covered by {codes(graph, finding.timely)}") }
+  if finding.verdict is :covered { lines.push("covered by {responses(graph, finding.timely)}") }
   if finding.verdict is :dropped(turn) {
     if not finding.timely.is_empty() {
       lines.push("answered only in part by {codes(graph, finding.timely)}")
@@ -106,3 +106,15 @@ fn remarks(graph: Graph, finding: Finding, at: Int) -> List<Text> {
 }
 
 fn codes(graph: Graph, notes: [Size]) -> Text { notes.map(at => graph.code(at).text()).join(", ") }
+
+fn responses(graph: Graph, notes: [Size]) -> Text {
+  notes
+    .map(at => {
+      if graph.notes[at].answers.size > 1 {
+        "{graph.code(at)} (grouped)"
+      } else {
+        "{graph.code(at)}"
+      }
+    })
+    .join(", ")
+}
