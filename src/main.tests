@@ -1,6 +1,8 @@
 // These tests run the real main on a simulated machine.
+import random
 import tasks
 import server/scenarios { CommandResult, run_command, start_command }
+import ./model
 
 const round = """
   order: policy
@@ -106,6 +108,25 @@ test "a missing file or a wrong option exits with 2" with scenarios {
     expect run_command("--fast").exit_code == 2
     expect run_command("--help").stdout.contains("order: policy")
   })
+}
+
+test "the whole report matches the model's" (seed: u64) {
+  var rng = random.new(seed)
+  made_up = model.make_round(edit rng)
+  expect report_on(made_up.file(edit rng)) == made_up.report()
+}
+
+test "the model's rounds reach every kind of remark" {
+  var rng = random.new(1), reports = ""
+  for _ in 0..200 {
+    made_up = model.make_round(edit rng)
+    expect report_on(made_up.file(edit rng)) == made_up.report()
+    reports.add(made_up.report())
+  }
+
+  for words in ["(grouped)", "only in part", "answered later", "disallowed:", "last chance", "/S"] {
+    expect reports.contains(words)
+  }
 }
 
 test "a note's text can't control the terminal" {

@@ -1,0 +1,179 @@
+// A slow, plain model of the rules, which shares no code with the program. It makes up rounds,
+// writes them as flow files, and works out their whole reports.
+import random
+
+// A note. Its links are positions in `Round.notes`, which is in speaking order.
+data Jotting { speech: Int, number: Int, answers: List<Int>, repeats: List<Int> }
+
+pub type Round { sides: List<Text>, notes: List<Jotting> }
+
+pub fn make_round(edit rng: random.Rng) -> Round {
+  var round = Round { sides: [], notes: [] }
+  while round.sides.size < 2 or not round.sides.has("con") or rng.below(5) > 0 {
+    previous = round.sides.last() else "con"
+    keeps_floor = round.sides.size > 0 and rng.below(4) == 0
+    round.sides.push(if (previous == "pro") == keeps_floor { "pro" } else { "con" })
+    if round.sides.size >= 9 and round.sides.has("con") { break }
+  }
+
+  for speech, side in round.sides {
+    for number in 1..=rng.below(4) {
+      var note = Jotting { speech, number, answers: [], repeats: [] }
+      for at, other in round.notes {
+        odds = if speech - other.speech <= 2 { 3 } else { 9 }
+        if other.speech == speech or rng.below(odds) > 0 { continue }
+        if round.sides[other.speech] == side {
+          note.repeats.push(at)
+        } else {
+          note.answers.push(at)
+        }
+      }
+
+      round.notes.push(note)
+    }
+  }
+
+  round
+}
+
+// The lines are shuffled, and each link is written in one of the ways that mean the same.
+pub fn Round.file(self, edit rng: random.Rng) -> Text {
+  order = List.filled_by(@sides.size, speech => "S{speech}={@sides[speech]}").join(" ")
+  var lines: List<Text> = ["order: {order}"]
+  for at, note in @notes {
+    var line = @code(at)
+    if not note.repeats.is_empty() { line.add(" ^{@ranges(note.repeats)}") }
+    if not note.answers.is_empty() {
+      lines.push("group g{at}: {@ranges(note.answers)}")
+      forms: List<Text> = [@codes(note.answers), @ranges(note.answers), "g{at}"]
+      line.add(" >{forms[rng.below(3)]}")
+    }
+
+    lines.push("{line}:")
+  }
+
+  rng.shuffle(edit lines)
+  lines.join("\n")
+}
+
+fn Round.code(self, at: Int) -> Text { "S{@notes[at].speech}.{@notes[at].number}" }
+fn Round.codes(self, notes: [Int]) -> Text { notes.map(at => @code(at)).join(", ") }
+
+fn Round.ranges(self, notes: [Int]) -> Text {
+  var text = ""
+  for at in notes {
+    if not (notes.has(at - 1) and @notes[at].number > 1) { text.add(" {@code(at)}") }
+    if not (notes.has(at + 1) and @notes[at + 1].number > 1) { text.add("-{@notes[at].number}") }
+  }
+
+  text
+}
+
+fn Round.select(self, is_wanted: fn(Int) -> Bool) -> List<Int> {
+  List.filled_by(@notes.size, at => at).filter(is_wanted)
+}
+
+fn Round.is_final(self, speech: Int) -> Bool { not @sides[speech + 1..].has(@sides[speech]) }
+
+// The speeches that come after exactly one change of side.
+fn Round.chance(self, at: Int) -> List<Int> {
+  var changes = 0, speeches = List<Int>()
+  for speech in @notes[at].speech + 1..@sides.size {
+    if @sides[speech] != @sides[speech - 1] { changes += 1 }
+    if changes == 1 { speeches.push(speech) }
+  }
+
+  speeches
+}
+
+fn Round.says(self, at: Int, point: Int) -> Bool {
+  repeats = @notes[at].repeats
+  if repeats.is_empty() { at == point } else { repeats.any(other => @says(other, point)) }
+}
+
+fn Round.carries(self, at: Int, point: Int) -> Bool {
+  @notes[at].repeats.any(other => @meets(other, point))
+}
+
+fn Round.meets(self, at: Int, point: Int) -> Bool {
+  is_named = @notes[at].answers.any(other => @says(other, point))
+  @carries(at, point) or (is_named and not @is_final(@notes[at].speech))
+}
+
+// Returns the headings that a note goes under, and the remarks below it.
+fn Round.describe(self, at: Int) -> (List<Text>, List<Text>) {
+  note = @notes[at]
+  var headings = List<Text>(), remarks = List<Text>()
+  if not note.repeats.is_empty() { remarks.push("repeats {@codes(note.repeats)}") }
+
+  fresh = note.answers.filter(other => {
+    @select(point => @says(other, point) and not @carries(at, point)).size > 0
+  })
+
+  if @is_final(note.speech) and not fresh.is_empty() {
+    headings.push("Disallowed")
+    remarks.push("disallowed: new response to {@codes(fresh)} in a final speech")
+    if note.repeats.is_empty() { return (headings, remarks) }
+  }
+
+  chance = @chance(at)
+  if chance.is_empty() { return (headings + ["No speech left to answer"], remarks) }
+
+  points = @select(point => @says(at, point))
+  replies = @select(other => points.any(point => @meets(other, point)))
+  timely = replies.filter(other => chance.has(@notes[other].speech))
+  missed = points.filter(point => not timely.any(other => @meets(other, point)))
+  if missed.is_empty() {
+    by = timely.map(other => {
+      @code(other) + if @notes[other].answers.size > 1 { " (grouped)" } else { "" }
+    })
+
+    return (headings + ["Covered"], remarks + ["covered by {by.join(", ")}"])
+  }
+
+  if not timely.is_empty() {
+    remarks.push("answered only in part by {@codes(timely)}")
+    remarks.push("left unanswered: {@codes(missed)}")
+  }
+
+  late = replies.filter(other => chance.all(speech => speech < @notes[other].speech))
+  if not late.is_empty() { remarks.push("answered later by {@codes(late)}") }
+  side = @sides[chance[0]]
+  had_no_way = missed.any(point => {
+    speeches = List.filled_by(@sides.size, speech => speech)[@notes[point].speech..]
+    speeches.all(speech => @sides[speech] != side or @is_final(speech))
+  })
+
+  if had_no_way {
+    remarks.push("first made after {side}'s last chance for a new response")
+  }
+
+  (headings + ["Dropped by {side}"], remarks)
+}
+
+pub fn Round.report(self) -> Text {
+  speeches = List.filled_by(@sides.size, speech => speech)
+  var text = "Order: {speeches.map(speech => "S{speech}").join(" ")}\n"
+  silent = speeches.filter(speech => @notes.all(note => note.speech != speech))
+  if not silent.is_empty() {
+    text.add("No notes, so taken as silent: {silent.map(speech => "S{speech}").join(" ")}\n")
+  }
+
+  described = List.filled_by(@notes.size, at => @describe(at))
+  drops: List<Text> = ["Dropped by pro", "Dropped by con"]
+  for heading in drops + ["Disallowed", "Covered", "No speech left to answer"] {
+    listed = @select(at => described[at].0.has(heading))
+    text.add("\n{heading}: {listed.size}\n")
+    indent = if drops.has(heading) { "    " } else { "  " }
+    for place, at in listed {
+      if drops.has(heading) and (place == 0 or @chance(listed[place - 1]) != @chance(at)) {
+        text.add("  in {@chance(at).map(speech => "S{speech}").join("/")}\n")
+      }
+
+      text.add("{indent}{@code(at)}\n")
+      for remark in described[at].1 { text.add("{indent}    {remark}\n") }
+    }
+  }
+
+  text
+}
