@@ -15,6 +15,25 @@ pub data Note {
 
 // The notes are in speaking order, and then in the order of their numbers.
 pub type Graph { pub readonly order: Order, pub readonly notes: List<Note> }
+  claim every note in @notes { note.speech < @order.speeches.size }
+
+  // An answer goes to a note that exists, in an earlier speech by the other side.
+  claim every at, note in @notes {
+    every to in note.answers {
+      to < at
+        and @notes[to].speech < note.speech
+        and @order.side(@notes[to].speech) != @order.side(note.speech)
+    }
+  }
+
+  // A repeat goes to a note that exists, in an earlier speech by the same side.
+  claim every at, note in @notes {
+    every to in note.repeats {
+      to < at
+        and @notes[to].speech < note.speech
+        and @order.side(@notes[to].speech) == @order.side(note.speech)
+    }
+  }
 
 // Finds a note by its speech and its number.
 type Index = Map<(Size, Int), Size>
@@ -35,7 +54,7 @@ pub fn link(flow: Flow) -> Graph {
   var graph = Graph { order: flow.order, notes: [] }, index = Index()
   for (speech, note) in written {
     index[(speech, note.code.number)] = graph.notes.size
-    graph.notes.push(Note { speech, number: note.code.number, text: note.text })
+    graph.add(speech, note.code.number, note.text)
   }
 
   groups = find_groups(flow, index, edit mistakes)
@@ -142,11 +161,18 @@ fn link_fault(order: Order, from: Size, relation: Relation, to: Size) -> LinkFau
   }
 }
 
+fn Graph.add(edit self, speech: Size, number: Int, text: Str) {
+  require speech < @order.speeches.size
+
+  @notes.push(Note { speech, number, text })
+}
+
 fn Graph.connect(edit self, from: Size, relation: Relation, to: Size) {
   if link_fault(@order, @notes[from].speech, relation, @notes[to].speech) is some(fault) {
     fail Invalid { message: "{@code(from)} can't {relation.verb} {@code(to)}: {fault.reason}" }
   }
 
+  if to >= from { panic("the notes are in speaking order") }
   match relation {
     :answers => @notes[from].answers.add(to)
     :repeats => @notes[from].repeats.add(to)
