@@ -3,6 +3,7 @@
 // A repeat makes no point of its own. It makes the same points as the notes that it repeats, and
 // carries their answers forward. So a *point* here is always the note that first made it.
 import ./graph { Graph, Note }
+import ./rules
 
 pub data Lineage {
   makes: Set<Size>,        // The points that the note makes.
@@ -10,18 +11,40 @@ pub data Lineage {
   disallowed: List<Size>,  // The notes to which it gives a new response in a final speech.
 }
 
+// Does a lineage say just what the rules do about a note?
+pub spec fn is_true_to(graph: Graph, note: Int, lineage: Lineage) -> Bool {
+  (every point: Size { lineage.makes.has(point) == rules.makes(graph, note, point) })
+    and (every point: Size {
+      lineage.answers.has(point) == rules.answers(graph, note, point)
+    })
+    and every target: Size {
+      lineage.disallowed.has(target) == rules.is_new_response(graph, note, target)
+    }
+}
+
 // Returns the lineage of each of the graph's notes.
 pub fn trace_all(graph: Graph) -> List<Lineage> {
+  claim result.size == graph.notes.size
+  claim every at, each in result { is_true_to(graph, at, each) }
+
   var lineages = List<Lineage>()
-  for note in graph.notes {
-    lineages.push(trace_next(lineages, note, graph.order.is_final(note.speech)))
+  while lineages.size < graph.notes.size {
+    invariant lineages.size <= graph.notes.size
+    invariant every at, each in lineages { is_true_to(graph, at, each) }
+
+    lineages.push(trace_next(graph, lineages))
   }
 
   lineages
 }
 
 // A note only links to notes before it, whose lineages are in `earlier`.
-fn trace_next(earlier: [Lineage], note: Note, is_final: Bool) -> Lineage {
+fn trace_next(graph: Graph, earlier: [Lineage]) -> Lineage {
+  proved require earlier.size < graph.notes.size
+  proved require every at, each in earlier { is_true_to(graph, at, each) }
+  claim is_true_to(graph, earlier.size, result)
+
+  note = graph.notes[earlier.size]
   makes = if note.repeats.is_empty() {
     Set.of<Size>([earlier.size])
   } else {
@@ -29,7 +52,7 @@ fn trace_next(earlier: [Lineage], note: Note, is_final: Bool) -> Lineage {
   }
 
   carried = answered_by(earlier, note.repeats)
-  if not is_final {
+  if not graph.order.is_final(note.speech) {
     return Lineage { makes, answers: carried.union(made_by(earlier, note.answers)), disallowed: [] }
   }
 
@@ -39,12 +62,20 @@ fn trace_next(earlier: [Lineage], note: Note, is_final: Bool) -> Lineage {
 }
 
 fn made_by(lineages: [Lineage], notes: Set<Size>) -> Set<Size> {
+  claim every point: Size {
+    result.has(point) == any note in notes { lineages[note].makes.has(point) }
+  }
+
   var points = Set<Size>()
   for note in notes { points.add_all(lineages[note].makes) }
   points
 }
 
 fn answered_by(lineages: [Lineage], notes: Set<Size>) -> Set<Size> {
+  claim every point: Size {
+    result.has(point) == any note in notes { lineages[note].answers.has(point) }
+  }
+
   var points = Set<Size>()
   for note in notes { points.add_all(lineages[note].answers) }
   points

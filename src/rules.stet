@@ -1,0 +1,43 @@
+// The rules of the round, as terms for claims. None of this is built into the program.
+import ./graph { Graph }
+
+// A note makes its own point, unless it's a repeat. Then it makes those of the notes it repeats.
+pub spec fn makes(graph: Graph, note: Int, point: Int) -> Bool {
+  decreases note
+
+  if not 0 <= note < graph.notes.size { return false }
+  if graph.notes[note].repeats.is_empty() { return point == note }
+  any other in graph.notes[note].repeats { makes(graph, other, point) }
+}
+
+// A note names a point if one of its > links goes to a note that makes it.
+pub spec fn names(graph: Graph, note: Int, point: Int) -> Bool {
+  0 <= note < graph.notes.size
+    and any other in graph.notes[note].answers { makes(graph, other, point) }
+}
+
+// Is the note in the last speech that its side gives?
+pub spec fn is_final(graph: Graph, note: Int) -> Bool {
+  0 <= note < graph.notes.size
+    and every later in graph.notes[note].speech + 1..graph.order.speeches.size {
+      graph.order.speeches[later].side != graph.order.speeches[graph.notes[note].speech].side
+    }
+}
+
+// A note answers what it carries forward and, unless it's in a final speech, what it names.
+pub spec fn answers(graph: Graph, note: Int, point: Int) -> Bool {
+  decreases note
+
+  if not 0 <= note < graph.notes.size { return false }
+  (names(graph, note, point) and not is_final(graph, note))
+    or any other in graph.notes[note].repeats { answers(graph, other, point) }
+}
+
+// Does a note in a final speech link to `target` for a point that it doesn't carry an answer to?
+pub spec fn is_new_response(graph: Graph, note: Int, target: Int) -> Bool {
+  is_final(graph, note) and any other in graph.notes[note].answers {
+    other == target and any point: Size {
+      makes(graph, other, point) and not answers(graph, note, point)
+    }
+  }
+}
