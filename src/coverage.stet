@@ -2,6 +2,7 @@
 import ./graph { Graph }
 import ./lineage { Lineage }
 import ./order { Turn }
+import ./rules
 
 pub type Verdict =
   | covered
@@ -18,8 +19,36 @@ pub data Finding {
   disallowed: List<Size> = [],  // The notes to which it gives a new response in a final speech.
 }
 
+// Does a finding have the verdict and the flags that the rules call for?
+pub spec fn is_right(graph: Graph, note: Int, finding: Finding) -> Bool {
+  next = graph.order.next_turn(graph.notes[note].speech)
+  is_verdict_right = match finding.verdict {
+    :covered => next is some(turn) and rules.is_covered_in(graph, turn, note)
+    :dropped(turn) => next == turn and not rules.is_covered_in(graph, turn, note)
+    :last_word => next is none
+    :disallowed => true
+  }
+
+  is_verdict_right
+    and (finding.verdict is :disallowed) == rules.is_disallowed(graph, note)
+    and every target: Size {
+      finding.disallowed.has(target) == rules.is_new_response(graph, note, target)
+    }
+}
+
+spec fn lists_responders(graph: Graph, responders: [List<Size>]) -> Bool {
+  responders.size == graph.notes.size and every point in 0..responders.size {
+    every note: Size {
+      responders[point].has(note) == rules.answers(graph, note, point)
+    }
+  }
+}
+
 // Returns a finding for each of the graph's notes.
 pub fn judge(graph: Graph) -> List<Finding> {
+  claim result.size == graph.notes.size
+  claim every at, finding in result { is_right(graph, at, finding) }
+
   lineages = lineage.trace_all(graph)
   responders = responders_by_point(lineages)
   List.filled_by(graph.notes.size, at => judge_note(graph, responders, lineages[at], at))
@@ -27,9 +56,35 @@ pub fn judge(graph: Graph) -> List<Finding> {
 
 // Lists, for each point, the notes that answer it.
 fn responders_by_point(lineages: [Lineage]) -> List<List<Size>> {
+  claim result.size == lineages.size
+  claim every point in 0..result.size {
+    every note: Size {
+      result[point].has(note) == (note < lineages.size and lineages[note].answers.has(point))
+    }
+  }
+
   var responders = List.filled(lineages.size, List<Size>())
   for at, each in lineages {
-    for point in each.answers { responders[point].push(at) }
+    invariant responders.size == lineages.size
+    invariant every point in 0..responders.size {
+      every note: Size {
+        responders[point].has(note) == (note < at and lineages[note].answers.has(point))
+      }
+    }
+
+    for answered in each.answers {
+      invariant responders.size == lineages.size
+      invariant every point in 0..responders.size {
+        every note: Size {
+          responders[point].has(note)
+            == (note <= at
+              and lineages[note].answers.has(point)
+              and (note < at or not _rest.has(point)))
+        }
+      }
+
+      responders[answered].push(at)
+    }
   }
 
   responders
@@ -37,21 +92,22 @@ fn responders_by_point(lineages: [Lineage]) -> List<List<Size>> {
 
 // A note that repeats several points is only covered if all of them are answered.
 fn judge_note(graph: Graph, responders: [List<Size>], own: Lineage, at: Int) -> Finding {
+  proved require 0 <= at < graph.notes.size
+  proved require lists_responders(graph, responders) and lineage.is_true_to(graph, at, own)
+  claim is_right(graph, at, result)
+
   note = graph.notes[at]
   disallowed = own.disallowed.sorted()
-  if note.repeats.is_empty() and not disallowed.is_empty() {
+  if note.repeats.is_empty() and not note.answers.is_empty() and graph.order.is_final(note.speech) {
     return Finding { verdict: :disallowed, disallowed }
   }
 
   turn = graph.order.next_turn(note.speech) else return Finding { verdict: :last_word, disallowed }
-  points = own.makes.keys().sorted()
-  missed = points.filter(point => {
-    not responders[point].any(other => turn.has(graph.notes[other].speech))
-  })
-
+  missed = missed_points(graph, responders, own.makes, turn)
   var others = Set<Size>()
-  for point in points { others.extend(responders[point]) }
+  for point in own.makes { others.extend(responders[point]) }
   answers = others.keys().sorted()
+  prove if missed.size > 0 { rules.makes(graph, at, missed[0]) and missed.has(missed[0]) }
   Finding {
     verdict: if missed.is_empty() { :covered } else { :dropped(turn) },
     timely: answers.filter(other => turn.has(graph.notes[other].speech)),
@@ -59,6 +115,37 @@ fn judge_note(graph: Graph, responders: [List<Size>], own: Lineage, at: Int) -> 
     missed,
     disallowed,
   }
+}
+
+fn missed_points(
+  graph: Graph,
+  responders: [List<Size>],
+  points: Set<Size>,
+  turn: Turn,
+) -> List<Size> {
+  require every point in points { point < responders.size }
+  proved require lists_responders(graph, responders)
+  claim every point: Size {
+    result.has(point) == (points.has(point) and not rules.is_answered_in(graph, turn, point))
+  }
+
+  var missed = List<Size>()
+  for point in points {
+    if not has_answer_in(graph, responders, point, turn) { missed.push(point) }
+  }
+
+  missed.sorted()
+}
+
+fn has_answer_in(graph: Graph, responders: [List<Size>], point: Size, turn: Turn) -> Bool {
+  proved require lists_responders(graph, responders) and point < responders.size
+  claim result == rules.is_answered_in(graph, turn, point)
+
+  prove every other in 0..graph.notes.size {
+    responders[point].has(other) == rules.answers(graph, other, point)
+  }
+
+  responders[point].any(other => turn.has(graph.notes[other].speech))
 }
 
 // Was `turn` the first chance to answer a point, and a final speech, which allows no new response?

@@ -1,5 +1,6 @@
 // The rules of the round, as terms for claims. None of this is built into the program.
 import ./graph { Graph }
+import ./order { Turn }
 
 // A note makes its own point, unless it's a repeat. Then it makes those of the notes it repeats.
 pub spec fn makes(graph: Graph, note: Int, point: Int) -> Bool {
@@ -40,4 +41,25 @@ pub spec fn is_new_response(graph: Graph, note: Int, target: Int) -> Bool {
       makes(graph, other, point) and not answers(graph, note, point)
     }
   }
+}
+
+// Does any note in the turn answer the point?
+pub spec fn is_answered_in(graph: Graph, turn: Turn, point: Int) -> Bool {
+  any other in 0..graph.notes.size {
+    turn.first <= graph.notes[other].speech <= turn.last and answers(graph, other, point)
+  }
+}
+
+// Does the turn answer every point that the note makes?
+pub spec fn is_covered_in(graph: Graph, turn: Turn, note: Int) -> Bool {
+  every point: Size {
+    if makes(graph, note, point) { is_answered_in(graph, turn, point) }
+  }
+}
+
+// Is the note a new response in a final speech, and nothing else?
+pub spec fn is_disallowed(graph: Graph, note: Int) -> Bool {
+  is_final(graph, note)
+    and graph.notes[note].repeats.is_empty()
+    and not graph.notes[note].answers.is_empty()
 }
