@@ -1,0 +1,84 @@
+// What must never happen to a debater. These claims would catch a slip in rules.stet, which the
+// code's own claims would share. They cover every finding that `coverage.judge` returns, since it's
+// proved to return only those that are `is_right`.
+import ./coverage { Finding }
+import ./graph { Graph }
+import ./rules
+
+// Nobody is charged with a drop in a turn that wasn't theirs, or that came before the point.
+pub proof fn drops_are_charged_to_the_other_side(graph: Graph, note: Size, finding: Finding) {
+  require note < graph.notes.size and coverage.is_right(graph, note, finding)
+  claim if finding.verdict is :dropped(turn) {
+    graph.notes[note].speech < turn.first <= turn.last < graph.order.speeches.size
+      and every speech in turn.first..=turn.last {
+        graph.order.speeches[speech].side != graph.order.speeches[graph.notes[note].speech].side
+      }
+  }
+}
+
+// Nobody is charged with dropping a note that they answered in that turn, alone or in a group,
+// unless they did so in their final speech.
+pub proof fn a_timely_answer_counts(graph: Graph, answer: Size, note: Size, finding: Finding) {
+  require answer < graph.notes.size and graph.notes[answer].answers.has(note)
+  require not rules.is_final(graph, answer) and coverage.is_right(graph, note, finding)
+  claim if finding.verdict is :dropped(turn) {
+    not turn.first <= graph.notes[answer].speech <= turn.last
+  }
+
+  prove every point: Size {
+    if rules.makes(graph, note, point) { rules.answers(graph, answer, point) }
+  }
+}
+
+// A new point that nobody repeats is never covered, unless a link from before a final speech names
+// it. So neither an answer to its neighbors nor a last-minute one can hide its drop.
+pub proof fn a_point_left_out_is_not_covered(graph: Graph, point: Size, finding: Finding) {
+  require point < graph.notes.size and graph.notes[point].repeats.is_empty()
+  require coverage.is_right(graph, point, finding)
+  require every note in graph.notes { not note.repeats.has(point) }
+  require every at, note in graph.notes {
+    if note.answers.has(point) { rules.is_final(graph, at) }
+  }
+
+  claim finding.verdict is not :covered
+
+  prove rules.makes(graph, point, point)
+  prove every note in 0..graph.notes.size {
+    if note != point { not rules.makes(graph, note, point) }
+  } by {
+    if rules.makes(graph, note, point) { only_its_author_makes(graph, point, note) }
+  }
+
+  prove every note in 0..graph.notes.size { not rules.answers(graph, note, point) } by {
+    if rules.answers(graph, note, point) { every_answer_began_in_time(graph, note, point) }
+  }
+}
+
+// Whatever a final speech answers, its side had named before that speech.
+pub proof fn every_answer_began_in_time(graph: Graph, note: Int, point: Int) {
+  require rules.answers(graph, note, point)
+  decreases note
+  claim any first in 0..=note {
+    rules.names(graph, first, point)
+      and not rules.is_final(graph, first)
+      and graph.order.speeches[graph.notes[first].speech].side
+        == graph.order.speeches[graph.notes[note].speech].side
+  }
+
+  if graph.notes[note].repeats.keys().first_where(other => rules.answers(graph, other, point))
+      is some(source) {
+    every_answer_began_in_time(graph, source, point)
+  }
+}
+
+proof fn only_its_author_makes(graph: Graph, point: Size, note: Int) {
+  require every each in graph.notes { not each.repeats.has(point) }
+  require rules.makes(graph, note, point)
+  decreases note
+  claim note == point
+
+  if graph.notes[note].repeats.keys().first_where(other => rules.makes(graph, other, point))
+      is some(source) {
+    only_its_author_makes(graph, point, source)
+  }
+}
