@@ -65,15 +65,7 @@ fn responders_by_point(lineages: [Lineage]) -> List<List<Size>> {
 
   var responders = List.filled(lineages.size, List<Size>())
   for at, each in lineages {
-    invariant responders.size == lineages.size
-    invariant every point in 0..responders.size {
-      every note: Size {
-        responders[point].has(note) == (note < at and lineages[note].answers.has(point))
-      }
-    }
-
     for answered in each.answers {
-      invariant responders.size == lineages.size
       invariant every point in 0..responders.size {
         every note: Size {
           responders[point].has(note)
@@ -140,10 +132,6 @@ fn missed_points(
 fn has_answer_in(graph: Graph, responders: [List<Size>], point: Size, turn: Turn) -> Bool {
   proved require lists_responders(graph, responders) and point < responders.size
   claim result == rules.is_answered_in(graph, turn, point)
-
-  prove every other in 0..graph.notes.size {
-    responders[point].has(other) == rules.answers(graph, other, point)
-  }
 
   responders[point].any(other => turn.has(graph.notes[other].speech))
 }

@@ -24,10 +24,6 @@ pub proof fn a_timely_answer_counts(graph: Graph, answer: Size, note: Size, find
   claim if finding.verdict is :dropped(turn) {
     not turn.first <= graph.notes[answer].speech <= turn.last
   }
-
-  prove every point: Size {
-    if rules.makes(graph, note, point) { rules.answers(graph, answer, point) }
-  }
 }
 
 // A new point that nobody repeats is never covered, unless a link from before a final speech names
@@ -42,7 +38,6 @@ pub proof fn a_point_left_out_is_not_covered(graph: Graph, point: Size, finding:
 
   claim finding.verdict is not :covered
 
-  prove rules.makes(graph, point, point)
   prove every note in 0..graph.notes.size {
     if note != point { not rules.makes(graph, note, point) }
   } by {

@@ -28,12 +28,7 @@ pub fn trace_all(graph: Graph) -> List<Lineage> {
   claim every at, each in result { is_true_to(graph, at, each) }
 
   var lineages = List<Lineage>()
-  while lineages.size < graph.notes.size {
-    invariant lineages.size <= graph.notes.size
-    invariant every at, each in lineages { is_true_to(graph, at, each) }
-
-    lineages.push(trace_next(graph, lineages))
-  }
+  while lineages.size < graph.notes.size { lineages.push(trace_next(graph, lineages)) }
 
   lineages
 }
