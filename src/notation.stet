@@ -130,9 +130,11 @@ fn cut_sign(word: Str) -> (Relation?, Str) {
   (none, word)
 }
 
+const punctuation = ascii_set(".:;!?()[]")
+
 // Ordinary text, such as >50% or >1.5, isn't taken for a link.
 fn is_link(word: Str) -> Bool {
-  (sign, rest) = cut_sign(word)
+  (sign, rest) = cut_sign(word.trim_chars(punctuation))
   sign is not none and parse_span(rest) is some(span) and has_letter(span.speech)
 }
 

@@ -47,8 +47,9 @@ test "a link that can't be read says why" {
   expect refusal("1NC.1 >{target}: no")
     == "2: can't read '{target}': a point looks like 1AC.1, and a range like 1AC.1-3"
   expect refusal(each("1NC.1 >: no", "1NC.1 > ^1AC.1: no")) == "2: a > or ^ has no point after it"
-  expect refusal("1NC.1: >1AC.1 no")
-    == "2: '>1AC.1' is in the note's text: links go before the colon"
+  stray = each(">1AC.1", "^1AC.1-2", ">1AC.1:", "(>1AC.1).")
+  expect refusal("1NC.1: {stray} no")
+    == "2: '{stray}' is in the note's text: links go before the colon"
 }
 
 test "a group needs one name and some points" {
