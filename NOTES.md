@@ -10,5 +10,17 @@
 2. A grouped answer covers every point in its group, and no point that was left out.
 3. A side's final speech may carry forward its earlier answers. A new response there is always flagged, and never covers anything.
 4. Nobody is blamed for a point after which they had no speech, or for ignoring a disallowed response.
-5. A reference to a missing or later point is always an error, and a flow with an error gets no report, so a typo in a code can't pass for a drop.
+5. A reference to a missing or later point is always an error, and a flow with an error gets no report, so a broken link can't pass for a drop.
 6. Every note appears in the report with one verdict, and the order of the file's lines doesn't change it.
+
+## Other rules
+- Every speech in the order is taken to have been given. One with no notes drops all that it had to answer, and the report names it at the top.
+- A side with only one speech can't respond at all, since that speech is its final one.
+- A point with no links is allowed in a final speech. Only responses are disallowed there.
+- A note that repeats a point and adds a disallowed response is listed twice: under Disallowed, and under the verdict on what it repeats.
+- An answer is marked "(grouped)" if its own `>` links name more than one note.
+- Names of speeches, sides and groups are letters, digits and `_`, and ignore case. A group's name needs a letter, and its members are points and ranges, not other groups.
+- The order has exactly two sides. Notes' numbers may have gaps, but every number in a range has to exist.
+- Text after the colon is never a link. A word there that looks like a link to a point, such as `>1AC.1`, is an error. `> 1AC.1` and `>econ` are left as text.
+- Links are only checked once every line can be read. A range or a group gets one error for each use, at its first fault.
+- Control characters from the file are shown as U+FFFD, and a tab in a note's text as a space.
