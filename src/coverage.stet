@@ -19,12 +19,16 @@ pub data Finding {
   disallowed: List<Size> = [],  // The notes to which it gives a new response in a final speech.
 }
 
-// Does a finding have the verdict and the flags that the rules call for?
+// Does a finding have the verdict, the flags and the answers that the rules call for?
 pub spec fn is_right(graph: Graph, note: Int, finding: Finding) -> Bool {
   next = graph.order.next_turn(graph.notes[note].speech)
   is_verdict_right = match finding.verdict {
-    :covered => next is some(turn) and rules.is_covered_in(graph, turn, note)
-    :dropped(turn) => next == turn and not rules.is_covered_in(graph, turn, note)
+    :covered => next is some(turn)
+      and rules.is_covered_in(graph, turn, note)
+      and lists_answers(graph, note, turn, finding)
+    :dropped(turn) => next == turn
+      and not rules.is_covered_in(graph, turn, note)
+      and lists_answers(graph, note, turn, finding)
     :last_word => next is none
     :disallowed => true
   }
@@ -33,6 +37,23 @@ pub spec fn is_right(graph: Graph, note: Int, finding: Finding) -> Bool {
     and (finding.verdict is :disallowed) == rules.is_disallowed(graph, note)
     and every target: Size {
       finding.disallowed.has(target) == rules.is_new_response(graph, note, target)
+    }
+}
+
+// Does a finding list just the note's answers in `turn`, those after it, and what the turn missed?
+pub spec fn lists_answers(graph: Graph, note: Int, turn: Turn, finding: Finding) -> Bool {
+  (every reply: Size {
+    finding.timely.has(reply)
+      == (rules.replies_to(graph, reply, note)
+        and turn.first <= graph.notes[reply].speech <= turn.last)
+  })
+    and (every reply: Size {
+      finding.late.has(reply)
+        == (rules.replies_to(graph, reply, note) and graph.notes[reply].speech > turn.last)
+    })
+    and every point: Size {
+      finding.missed.has(point)
+        == (rules.makes(graph, note, point) and not rules.is_answered_in(graph, turn, point))
     }
 }
 
@@ -96,9 +117,8 @@ fn judge_note(graph: Graph, responders: [List<Size>], own: Lineage, at: Int) -> 
 
   turn = graph.order.next_turn(note.speech) else return Finding { verdict: :last_word, disallowed }
   missed = missed_points(graph, responders, own.makes, turn)
-  var others = Set<Size>()
-  for point in own.makes { others.extend(responders[point]) }
-  answers = others.keys().sorted()
+  answers = responders_to(responders, own.makes)
+  prove every reply: Size { answers.has(reply) == rules.replies_to(graph, reply, at) }
   prove if missed.size > 0 { rules.makes(graph, at, missed[0]) and missed.has(missed[0]) }
   Finding {
     verdict: if missed.is_empty() { :covered } else { :dropped(turn) },
@@ -107,6 +127,25 @@ fn judge_note(graph: Graph, responders: [List<Size>], own: Lineage, at: Int) -> 
     missed,
     disallowed,
   }
+}
+
+// Lists the notes that answer any of the points, in speaking order.
+fn responders_to(responders: [List<Size>], points: Set<Size>) -> List<Size> {
+  require every point in points { point < responders.size }
+  claim every note: Size {
+    result.has(note) == any point in points { responders[point].has(note) }
+  }
+
+  var notes = Set<Size>()
+  for point in points {
+    invariant every note: Size {
+      notes.has(note) == any done in points { not _rest.has(done) and responders[done].has(note) }
+    }
+
+    notes.extend(responders[point])
+  }
+
+  notes.keys().sorted()
 }
 
 fn missed_points(

@@ -26,6 +26,41 @@ pub proof fn a_timely_answer_counts(graph: Graph, answer: Size, note: Size, find
   }
 }
 
+// Every note that an answer links to, alone or in a group, is covered by that answer. It only has
+// to come in the next turn and before a final speech, and the note mustn't be disallowed.
+pub proof fn a_timely_answer_gets_the_credit(
+  graph: Graph,
+  answer: Size,
+  note: Size,
+  finding: Finding,
+) {
+  require answer < graph.notes.size and graph.notes[answer].answers.has(note)
+  require not rules.is_final(graph, answer) and coverage.is_right(graph, note, finding)
+  require graph.order.next_turn(graph.notes[note].speech) is some(turn)
+    and graph.notes[answer].speech <= turn.last
+  claim finding.verdict is :disallowed
+    or (finding.verdict is :covered and finding.timely.has(answer))
+
+  a_link_is_a_reply(graph, answer, note)
+}
+
+// An answer that links to a dropped note is shown as late, unless it's in a final speech.
+pub proof fn a_late_answer_is_shown(graph: Graph, answer: Size, note: Size, finding: Finding) {
+  require answer < graph.notes.size and graph.notes[answer].answers.has(note)
+  require not rules.is_final(graph, answer) and coverage.is_right(graph, note, finding)
+  claim if finding.verdict is :dropped(_) { finding.late.has(answer) }
+
+  a_link_is_a_reply(graph, answer, note)
+}
+
+// A covered note always has an answer to show for it.
+pub proof fn nothing_is_covered_by_nobody(graph: Graph, note: Size, finding: Finding) {
+  require note < graph.notes.size and coverage.is_right(graph, note, finding)
+  claim if finding.verdict is :covered { not finding.timely.is_empty() }
+
+  every_note_makes_a_point(graph, note)
+}
+
 // A new point that nobody repeats is never covered, unless a link from before a final speech names
 // it. So neither an answer to its neighbors nor a last-minute one can hide its drop.
 pub proof fn a_point_left_out_is_not_covered(graph: Graph, point: Size, finding: Finding) {
@@ -75,5 +110,25 @@ proof fn only_its_author_makes(graph: Graph, point: Size, note: Int) {
   if graph.notes[note].repeats.keys().first_where(other => rules.makes(graph, other, point))
       is some(source) {
     only_its_author_makes(graph, point, source)
+  }
+}
+
+proof fn a_link_is_a_reply(graph: Graph, answer: Size, note: Size) {
+  require answer < graph.notes.size and graph.notes[answer].answers.has(note)
+  require not rules.is_final(graph, answer)
+  claim rules.replies_to(graph, answer, note)
+
+  every_note_makes_a_point(graph, note)
+}
+
+proof fn every_note_makes_a_point(graph: Graph, note: Size) {
+  require note < graph.notes.size
+  decreases note
+  claim any point: Size { rules.makes(graph, note, point) }
+
+  if graph.notes[note].repeats.keys().first() is some(source) {
+    every_note_makes_a_point(graph, source)
+  } else {
+    prove rules.makes(graph, note, note)
   }
 }

@@ -43,6 +43,11 @@ pub spec fn is_new_response(graph: Graph, note: Int, target: Int) -> Bool {
   }
 }
 
+// Does `reply` answer at least one of the points that the note makes?
+pub spec fn replies_to(graph: Graph, reply: Int, note: Int) -> Bool {
+  any point: Size { makes(graph, note, point) and answers(graph, reply, point) }
+}
+
 // Does any note in the turn answer the point?
 pub spec fn is_answered_in(graph: Graph, turn: Turn, point: Int) -> Bool {
   any other in 0..graph.notes.size {
