@@ -3,6 +3,7 @@
 // proved to return only those that are `is_right`.
 import ./coverage { Finding }
 import ./graph { Graph }
+import ./order { Turn }
 import ./rules
 
 // Nobody is charged with a drop in a turn that wasn't theirs, or that came before the point.
@@ -61,6 +62,34 @@ pub proof fn nothing_is_covered_by_nobody(graph: Graph, note: Size, finding: Fin
   every_note_makes_a_point(graph, note)
 }
 
+// A new point is dropped in the other side's next turn if no link from that turn names it, or only
+// one from a final speech does. Answers to its neighbors don't matter, and nor does anything that's
+// said later. But it mustn't be repeated before that turn, since the repeat could be answered.
+pub proof fn a_point_left_out_is_dropped(graph: Graph, point: Size, turn: Turn, finding: Finding) {
+  require point < graph.notes.size and coverage.is_right(graph, point, finding)
+  require graph.notes[point].repeats.is_empty() and not rules.is_disallowed(graph, point)
+  require graph.order.next_turn(graph.notes[point].speech) == turn
+  require every note in graph.notes {
+    if note.repeats.has(point) { note.speech > turn.last }
+  }
+
+  require every at, note in graph.notes {
+    if note.answers.has(point) { note.speech > turn.last or rules.is_final(graph, at) }
+  }
+
+  claim finding.verdict == :dropped(turn) and finding.timely.is_empty()
+
+  prove every at, note in graph.notes {
+    if note.speech <= turn.last { not rules.answers(graph, at, point) }
+  } by {
+    nobody_answers_until(graph, point, turn.last, at)
+  }
+
+  prove rules.makes(graph, point, point)
+  prove not rules.is_covered_in(graph, turn, point)
+  prove if finding.timely.size > 0 { finding.timely.has(finding.timely[0]) }
+}
+
 // A new point that nobody repeats is never covered, unless a link from before a final speech names
 // it. So neither an answer to its neighbors nor a last-minute one can hide its drop.
 pub proof fn a_point_left_out_is_not_covered(graph: Graph, point: Size, finding: Finding) {
@@ -73,15 +102,11 @@ pub proof fn a_point_left_out_is_not_covered(graph: Graph, point: Size, finding:
 
   claim finding.verdict is not :covered
 
-  prove every note in 0..graph.notes.size {
-    if note != point { not rules.makes(graph, note, point) }
-  } by {
-    if rules.makes(graph, note, point) { only_its_author_makes(graph, point, note) }
+  prove every note in 0..graph.notes.size { not rules.answers(graph, note, point) } by {
+    nobody_answers_until(graph, point, graph.order.speeches.size, note)
   }
 
-  prove every note in 0..graph.notes.size { not rules.answers(graph, note, point) } by {
-    if rules.answers(graph, note, point) { every_answer_began_in_time(graph, note, point) }
-  }
+  prove rules.makes(graph, point, point)
 }
 
 // Whatever a final speech answers, its side had named before that speech.
@@ -101,15 +126,30 @@ pub proof fn every_answer_began_in_time(graph: Graph, note: Int, point: Int) {
   }
 }
 
-proof fn only_its_author_makes(graph: Graph, point: Size, note: Int) {
-  require every each in graph.notes { not each.repeats.has(point) }
-  require rules.makes(graph, note, point)
-  decreases note
-  claim note == point
+proof fn nobody_answers_until(graph: Graph, point: Size, speech: Int, note: Int) {
+  require 0 <= note < graph.notes.size and graph.notes[note].speech <= speech
+  require every each in graph.notes {
+    if each.repeats.has(point) { each.speech > speech }
+  }
 
-  if graph.notes[note].repeats.keys().first_where(other => rules.makes(graph, other, point))
-      is some(source) {
-    only_its_author_makes(graph, point, source)
+  require every at, each in graph.notes {
+    if each.answers.has(point) { each.speech > speech or rules.is_final(graph, at) }
+  }
+
+  decreases note
+  claim not rules.answers(graph, note, point)
+  claim note == point or not rules.makes(graph, note, point)
+
+  prove every other in graph.notes[note].repeats {
+    not rules.answers(graph, other, point) and not rules.makes(graph, other, point)
+  } by {
+    nobody_answers_until(graph, point, speech, other)
+  }
+
+  prove every other in graph.notes[note].answers {
+    other == point or not rules.makes(graph, other, point)
+  } by {
+    nobody_answers_until(graph, point, speech, other)
   }
 }
 
