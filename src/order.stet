@@ -7,6 +7,9 @@ pub data Speech { name: Text, side: Text }
 
 // Elsewhere, a speech is identified by its position in `speeches`.
 pub type Order { pub readonly speeches: List<Speech>, positions: Map<Text, Size> }
+  // Each speech is found by its own name, and no other name finds anything.
+  claim every at, speech in @speeches { @positions.get(names.key(speech.name)) == at }
+  claim every key, at in @positions { at < @speeches.size and names.key(@speeches[at].name) == key }
 
 // One chance to answer: the speeches that one side gives in a row, from `first` to `last`.
 pub data Turn { first: Int, last: Int }
@@ -22,22 +25,22 @@ table Preset | speeches: Str {
 pub fn parse(text: Str) -> Order {
   preset = Preset.from_name(unicode.trim(text).lower_ascii())
   entries = unicode.words(if preset is some(known) { known.speeches } else { text })
-  var order = Order { speeches: [], positions: Map() }, sides = Map<Text, Text>()
+  var speeches = List<Speech>(), positions = Map<Text, Size>(), sides = Map<Text, Text>()
   for entry in entries {
     (name, side) = parse_entry(entry)
-    if order.find(name) is not none { fail Invalid { message: "the order lists {name} twice" } }
+    if positions.has(names.key(name)) { fail Invalid { message: "the order lists {name} twice" } }
 
     // A side keeps the spelling that it first had.
     spelling = copy sides.get_or_insert(names.key(side), side)
-    order.positions[names.key(name)] = order.speeches.size
-    order.speeches.push(Speech { name, side: spelling })
+    positions[names.key(name)] = speeches.size
+    speeches.push(Speech { name, side: spelling })
   }
 
   if sides.size != 2 {
     fail Invalid { message: "the order needs exactly two sides, but has {sides.size}" }
   }
 
-  order
+  Order { speeches, positions }
 }
 
 fn parse_entry(entry: Str) -> (Str, Str) {
@@ -50,12 +53,24 @@ fn parse_entry(entry: Str) -> (Str, Str) {
   }
 }
 
-pub fn Order.find(self, name: Str) -> Size? { @positions.get(names.key(name)) }
+pub fn Order.find(self, name: Str) -> Size? {
+  claim if result is some(found) { found < @speeches.size }
+  claim every at, speech in @speeches {
+    (result == at) == (names.key(speech.name) == names.key(name))
+  }
+
+  @positions.get(names.key(name))
+}
 
 pub fn Order.side(self, speech: Int) -> Str { @speeches[speech].side }
 
 // The side that speaks first comes first.
-pub fn Order.sides(self) -> List<Text> { Set.of(@speeches.map(speech => speech.side)).keys() }
+pub fn Order.sides(self) -> List<Text> {
+  claim every speech in @speeches { result.has(speech.side) }
+  claim result.all_distinct(side => side)
+
+  Set.of(@speeches.map(speech => speech.side)).keys()
+}
 
 // Is this the last speech that its side gives?
 pub fn Order.is_final(self, speech: Int) -> Bool {
