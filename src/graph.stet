@@ -1,7 +1,8 @@
 // The argument graph: a flow's notes, with every link resolved and checked.
+import ./catalog { Catalog }
 import ./mistakes { Invalid, Mistake, Mistakes }
 import ./names
-import ./notation { Code, Flow, Relation, Span, Target }
+import ./notation { Code, Flow, Relation, Target }
 import ./order { Order }
 
 // Elsewhere, a note is identified by its position in `Graph.notes`.
@@ -35,9 +36,6 @@ pub type Graph { pub readonly order: Order, pub readonly notes: List<Note> }
     }
   }
 
-// Finds a note by its speech and its number.
-type Index = Map<(Size, Int), Size>
-
 // The notes in each group, by the key of its name.
 type Groups = Map<Text, List<Size>>
 
@@ -50,18 +48,18 @@ pub table LinkFault | reason: Str {
 
 pub fn link(flow: Flow) -> Graph {
   var mistakes = List<Mistake>()
-  written = in_speaking_order(flow, edit mistakes)
-  var graph = Graph { order: flow.order, notes: [] }, index = Index()
-  for (speech, note) in written {
-    index[(speech, note.code.number)] = graph.notes.size
-    graph.add(speech, note.code.number, note.text)
+  index = catalog.of(flow, edit mistakes)
+  var graph = Graph { order: flow.order, notes: [] }
+  for entry in index.entries {
+    graph.add(entry.speech, entry.number, flow.notes[entry.source].text)
   }
 
   groups = find_groups(flow, index, edit mistakes)
-  for from, (_, note) in written {
+  for from, entry in index.entries {
+    note = flow.notes[entry.source]
     for each in note.links {
       {
-        for to in find_target(flow.order, index, groups, each.target) {
+        for to in find_target(flow, index, groups, each.target) {
           graph.connect(from, each.relation, to)
         }
       } catch e {
@@ -77,29 +75,10 @@ pub fn link(flow: Flow) -> Graph {
   graph
 }
 
-// Pairs each note with its speech. A note whose own code is wrong is left out, as a mistake.
-fn in_speaking_order(flow: Flow, edit mistakes: List<Mistake>) -> List<(Size, notation.Note)> {
-  var placed = List<(Size, notation.Note)>(), lines = Map<(Size, Int), Int>()
-  for note in flow.notes {
-    {
-      speech = find_speech(flow.order, note.code)
-      if lines.get((speech, note.code.number)) is some(line) {
-        fail Invalid { message: "{note.code} is already on line {line}" }
-      }
-
-      lines[(speech, note.code.number)] = note.line
-      placed.push((speech, note))
-    } catch e {
-      mistakes.push(Mistake { line: note.line, message: e.message })
-    }
-  }
-
-  placed.sort_by(((speech, note)) => (speech, note.code.number))
-  placed
-}
-
 // A group with a missing member is still defined, so that its uses aren't reported as well.
-fn find_groups(flow: Flow, index: Index, edit mistakes: List<Mistake>) -> Groups {
+fn find_groups(flow: Flow, index: Catalog, edit mistakes: List<Mistake>) -> Groups {
+  proved require catalog.lists(index.entries, flow)
+
   var groups = Groups()
   for group in flow.groups {
     key = names.key(group.name)
@@ -110,7 +89,7 @@ fn find_groups(flow: Flow, index: Index, edit mistakes: List<Mistake>) -> Groups
 
     var members = List<Size>()
     for span in group.members {
-      members.extend(find_span(flow.order, index, span)) catch e {
+      members.extend(index.find_span(flow, span)) catch e {
         mistakes.push(Mistake { line: group.line, message: e.message })
       }
     }
@@ -121,32 +100,14 @@ fn find_groups(flow: Flow, index: Index, edit mistakes: List<Mistake>) -> Groups
   groups
 }
 
-fn find_target(order: Order, index: Index, groups: Groups, target: Target) -> List<Size> {
+fn find_target(flow: Flow, index: Catalog, groups: Groups, target: Target) -> List<Size> {
+  proved require catalog.lists(index.entries, flow)
+
   match target {
-    :span(span) => find_span(order, index, span)
+    :span(span) => index.find_span(flow, span)
     :group(name) => groups.get(names.key(name))
       else fail Invalid { message: "'{name}' is missing: no group has that name" }
   }
-}
-
-// Every number in the span has to exist, so even a huge one stops at its first gap.
-fn find_span(order: Order, index: Index, span: Span) -> List<Size> {
-  var found = List<Size>()
-  for number in span.first..=span.last {
-    found.push(find(order, index, Code { speech: span.speech, number }))
-  }
-
-  found
-}
-
-fn find_speech(order: Order, code: Code) -> Size {
-  order.find(code.speech)
-    else fail Invalid { message: "{code} can't exist: the order has no speech {code.speech}" }
-}
-
-fn find(order: Order, index: Index, code: Code) -> Size {
-  index.get((find_speech(order, code), code.number))
-    else fail Invalid { message: "{code} is missing: no note has that code" }
 }
 
 // Returns why a note in the speech `from` can't link to one in the speech `to`, or none if it can.

@@ -1,0 +1,40 @@
+// What the codes in a flow refer to, as terms for claims. None of this is built into the program.
+//
+// Here a note is known by its speech's position in the order, and its number in that speech.
+import ./notation { Flow, Note, Span }
+
+pub spec fn has_code(flow: Flow, note: Note, speech: Int, number: Int) -> Bool {
+  flow.order.find(note.code.speech) is some(found)
+    and found == speech
+    and note.code.number == number
+}
+
+pub spec fn exists(flow: Flow, speech: Int, number: Int) -> Bool {
+  any note in flow.notes { has_code(flow, note, speech, number) }
+}
+
+// Is a note in a speech that the order lists, with a code that no note above it has?
+pub spec fn is_code_valid(flow: Flow, at: Int) -> Bool {
+  0 <= at < flow.notes.size
+    and flow.order.find(flow.notes[at].code.speech) is some(speech)
+    and every above in 0..at {
+      not has_code(flow, flow.notes[above], speech, flow.notes[at].code.number)
+    }
+}
+
+pub spec fn are_codes_valid(flow: Flow) -> Bool {
+  every at in 0..flow.notes.size { is_code_valid(flow, at) }
+}
+
+// A span takes in both of its ends and the numbers between, in its own speech.
+pub spec fn span_has(flow: Flow, span: Span, speech: Int, number: Int) -> Bool {
+  flow.order.find(span.speech) is some(found)
+    and found == speech
+    and span.first <= number <= span.last
+}
+
+// Is there a note for every number in the span?
+pub spec fn span_exists(flow: Flow, span: Span) -> Bool {
+  flow.order.find(span.speech) is some(speech)
+    and every number in span.first..=span.last { exists(flow, speech, number) }
+}
