@@ -1,8 +1,8 @@
 // The argument graph: a flow's notes, with every link resolved and checked.
-import ./catalog { Catalog }
+import ./catalog
+import ./groups
 import ./mistakes { Invalid, Mistake, Mistakes }
-import ./names
-import ./notation { Code, Flow, Relation, Target }
+import ./notation { Code, Flow, Relation }
 import ./order { Order }
 
 // Elsewhere, a note is identified by its position in `Graph.notes`.
@@ -36,9 +36,6 @@ pub type Graph { pub readonly order: Order, pub readonly notes: List<Note> }
     }
   }
 
-// The notes in each group, by the key of its name.
-type Groups = Map<Text, List<Size>>
-
 pub table LinkFault | reason: Str {
   later             | "it comes in a later speech"
   same_speech       | "it's in the same speech"
@@ -54,12 +51,12 @@ pub fn link(flow: Flow) -> Graph {
     graph.add(entry.speech, entry.number, flow.notes[entry.source].text)
   }
 
-  groups = find_groups(flow, index, edit mistakes)
+  named = groups.of(flow, index, edit mistakes)
   for from, entry in index.entries {
     note = flow.notes[entry.source]
     for each in note.links {
       {
-        for to in find_target(flow, index, groups, each.target) {
+        for to in groups.find_target(flow, index, named, each.target) {
           graph.connect(from, each.relation, to)
         }
       } catch e {
@@ -73,41 +70,6 @@ pub fn link(flow: Flow) -> Graph {
   }
 
   graph
-}
-
-// A group with a missing member is still defined, so that its uses aren't reported as well.
-fn find_groups(flow: Flow, index: Catalog, edit mistakes: List<Mistake>) -> Groups {
-  proved require catalog.lists(index.entries, flow)
-
-  var groups = Groups()
-  for group in flow.groups {
-    key = names.key(group.name)
-    if groups.has(key) {
-      mistakes.push(Mistake { line: group.line, message: "there's already a group {group.name}" })
-      continue
-    }
-
-    var members = List<Size>()
-    for span in group.members {
-      members.extend(index.find_span(flow, span)) catch e {
-        mistakes.push(Mistake { line: group.line, message: e.message })
-      }
-    }
-
-    groups[key] = members
-  }
-
-  groups
-}
-
-fn find_target(flow: Flow, index: Catalog, groups: Groups, target: Target) -> List<Size> {
-  proved require catalog.lists(index.entries, flow)
-
-  match target {
-    :span(span) => index.find_span(flow, span)
-    :group(name) => groups.get(names.key(name))
-      else fail Invalid { message: "'{name}' is missing: no group has that name" }
-  }
 }
 
 // Returns why a note in the speech `from` can't link to one in the speech `to`, or none if it can.

@@ -1,7 +1,8 @@
 // What the codes in a flow refer to, as terms for claims. None of this is built into the program.
 //
 // Here a note is known by its speech's position in the order, and its number in that speech.
-import ./notation { Flow, Note, Span }
+import ./names
+import ./notation { Flow, Group, Note, Span, Target }
 
 pub spec fn has_code(flow: Flow, note: Note, speech: Int, number: Int) -> Bool {
   flow.order.find(note.code.speech) is some(found)
@@ -37,4 +38,38 @@ pub spec fn span_has(flow: Flow, span: Span, speech: Int, number: Int) -> Bool {
 pub spec fn span_exists(flow: Flow, span: Span) -> Bool {
   flow.order.find(span.speech) is some(speech)
     and every number in span.first..=span.last { exists(flow, speech, number) }
+}
+
+pub spec fn is_named(group: Group, name: Str) -> Bool { names.key(group.name) == names.key(name) }
+
+// Does a link's target take in the note with this code, by itself, in a range or in a group?
+pub spec fn target_has(flow: Flow, target: Target, speech: Int, number: Int) -> Bool {
+  match target {
+    :span(span) => span_has(flow, span, speech, number)
+    :group(name) => any group in flow.groups {
+      is_named(group, name) and group_has(flow, group, speech, number)
+    }
+  }
+}
+
+pub spec fn group_has(flow: Flow, group: Group, speech: Int, number: Int) -> Bool {
+  any span in group.members { span_has(flow, span, speech, number) }
+}
+
+pub spec fn target_exists(flow: Flow, target: Target) -> Bool {
+  match target {
+    :span(span) => span_exists(flow, span)
+    :group(name) => any group in flow.groups { is_named(group, name) }
+  }
+}
+
+// Does a group have only notes that exist, and a name that no group above it has?
+pub spec fn is_group_valid(flow: Flow, at: Int) -> Bool {
+  0 <= at < flow.groups.size
+    and (every span in flow.groups[at].members { span_exists(flow, span) })
+    and every above in 0..at { not is_named(flow.groups[above], flow.groups[at].name) }
+}
+
+pub spec fn are_groups_valid(flow: Flow) -> Bool {
+  every at in 0..flow.groups.size { is_group_valid(flow, at) }
 }
