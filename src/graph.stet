@@ -1,29 +1,32 @@
 // The argument graph: a flow's notes, with every link resolved and checked.
-import ./catalog
+import ./catalog { Entry }
 import ./groups
-import ./mistakes { Invalid, Mistake, Mistakes }
-import ./notation { Code, Flow, Relation }
+import ./links
+import ./mistakes { Mistake, Mistakes }
+import ./notation { Code, Flow }
 import ./order { Order }
+import ./references
 
 // Elsewhere, a note is identified by its position in `Graph.notes`.
-pub data Note {
-  speech: Size,
-  number: Int,
-  text: Text,
-  answers: Set<Size> = Set(),
-  repeats: Set<Size> = Set(),
-}
+pub data Note { speech: Size, number: Int, text: Text, answers: Set<Size>, repeats: Set<Size> }
 
-// The notes are in speaking order, and then in the order of their numbers.
 pub type Graph { pub readonly order: Order, pub readonly notes: List<Note> }
   claim every note in @notes { note.speech < @order.speeches.size }
+
+  // The notes are in speaking order, and then in the order of their numbers.
+  claim every at, note in @notes {
+    every before in 0..at {
+      @notes[before].speech < note.speech
+        or (@notes[before].speech == note.speech and @notes[before].number < note.number)
+    }
+  }
 
   // An answer goes to a note that exists, in an earlier speech by the other side.
   claim every at, note in @notes {
     every to in note.answers {
       to < at
         and @notes[to].speech < note.speech
-        and @order.side(@notes[to].speech) != @order.side(note.speech)
+        and @order.speeches[@notes[to].speech].side != @order.speeches[note.speech].side
     }
   }
 
@@ -32,36 +35,66 @@ pub type Graph { pub readonly order: Order, pub readonly notes: List<Note> }
     every to in note.repeats {
       to < at
         and @notes[to].speech < note.speech
-        and @order.side(@notes[to].speech) == @order.side(note.speech)
+        and @order.speeches[@notes[to].speech].side == @order.speeches[note.speech].side
     }
   }
 
-pub table LinkFault | reason: Str {
-  later             | "it comes in a later speech"
-  same_speech       | "it's in the same speech"
-  own_side          | "it's the same side's point (^ repeats it)"
-  other_side        | "it's the other side's point (> answers it)"
+// Does the graph have just the flow's notes, each with its own text and just the links it names?
+pub spec fn is_true_to(flow: Flow, graph: Graph) -> Bool {
+  graph.order.speeches == flow.order.speeches
+    and (every written in flow.notes {
+      any note in graph.notes { references.has_code(flow, written, note.speech, note.number) }
+    })
+    and every note in graph.notes {
+      any written in flow.notes {
+        references.has_code(flow, written, note.speech, note.number)
+          and note.text == written.text
+          and every to, other in graph.notes {
+            note.answers.has(to)
+                == references.links_to(flow, written, :answers, other.speech, other.number)
+              and note.repeats.has(to)
+                == references.links_to(flow, written, :repeats, other.speech, other.number)
+          }
+      }
+    }
 }
 
 pub fn link(flow: Flow) -> Graph {
+  claim succeeds == references.is_valid(flow)
+  claim if succeeds { is_true_to(flow, result) }
+  claim if fails Mistakes { all } { not all.is_empty() }
+
   var mistakes = List<Mistake>()
   index = catalog.of(flow, edit mistakes)
-  var graph = Graph { order: flow.order, notes: [] }
-  for entry in index.entries {
-    graph.add(entry.speech, entry.number, flow.notes[entry.source].text)
+  named = groups.of(flow, index, edit mistakes)
+  var notes = List<Note>()
+  for from, entry in index.entries {
+    invariant notes.size == from
+    invariant mistakes.is_empty()
+      == (references.are_codes_valid(flow)
+        and references.are_groups_valid(flow)
+        and every done in 0..from {
+          references.are_links_valid(flow, flow.notes[index.entries[done].source])
+        })
+
+    invariant if mistakes.is_empty() {
+      every done, note in notes { is_linked(flow, index.entries, done, note) }
+    }
+
+    written = flow.notes[entry.source]
+    (answers, repeats) = links.resolve(flow, index, named, entry, edit mistakes)
+    notes.push(Note {
+      speech: entry.speech,
+      number: entry.number,
+      text: written.text,
+      answers,
+      repeats,
+    })
   }
 
-  named = groups.of(flow, index, edit mistakes)
-  for from, entry in index.entries {
-    note = flow.notes[entry.source]
-    for each in note.links {
-      {
-        for to in groups.find_target(flow, index, named, each.target) {
-          graph.connect(from, each.relation, to)
-        }
-      } catch e {
-        mistakes.push(Mistake { line: note.line, message: e.message })
-      }
+  prove if references.are_codes_valid(flow) {
+    every source in 0..flow.notes.size {
+      any entry in index.entries { entry.source == source }
     }
   }
 
@@ -69,37 +102,20 @@ pub fn link(flow: Flow) -> Graph {
     fail Mistakes { all: mistakes.sorted_by(mistake => mistake.line) }
   }
 
-  graph
+  Graph { order: flow.order, notes }
 }
 
-// Returns why a note in the speech `from` can't link to one in the speech `to`, or none if it can.
-fn link_fault(order: Order, from: Size, relation: Relation, to: Size) -> LinkFault? {
-  if to > from { return :later }
-  if to == from { return :same_speech }
-
-  is_own_side = order.side(to) == order.side(from)
-  match relation {
-    :answers => if is_own_side { :own_side } else { none }
-    :repeats => if is_own_side { none } else { :other_side }
-  }
-}
-
-fn Graph.add(edit self, speech: Size, number: Int, text: Str) {
-  require speech < @order.speeches.size
-
-  @notes.push(Note { speech, number, text })
-}
-
-fn Graph.connect(edit self, from: Size, relation: Relation, to: Size) {
-  if link_fault(@order, @notes[from].speech, relation, @notes[to].speech) is some(fault) {
-    fail Invalid { message: "{@code(from)} can't {relation.verb} {@code(to)}: {fault.reason}" }
-  }
-
-  if to >= from { panic("the notes are in speaking order") }
-  match relation {
-    :answers => @notes[from].answers.add(to)
-    :repeats => @notes[from].repeats.add(to)
-  }
+// Is `note` what the flow gives for the entry at `from`?
+spec fn is_linked(flow: Flow, entries: [Entry], from: Int, note: Note) -> Bool {
+  entries.get(from) is some(entry)
+    and flow.notes.get(entry.source) is some(written)
+    and note.speech == entry.speech
+    and note.number == entry.number
+    and note.text == written.text
+    and links.lists(note.answers, flow, entries, written.links, :answers)
+    and links.lists(note.repeats, flow, entries, written.links, :repeats)
+    and links.are_allowed(note.answers, flow, entries, entry.speech, :answers)
+    and links.are_allowed(note.repeats, flow, entries, entry.speech, :repeats)
 }
 
 // Returns a note's code, with its speech spelled as in the order.

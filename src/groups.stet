@@ -92,6 +92,11 @@ fn find_members(
   members
 }
 
+pub spec fn stands_for(flow: Flow, entries: [Entry], target: Target, at: Int) -> Bool {
+  0 <= at < entries.size
+    and references.target_has(flow, target, entries[at].speech, entries[at].number)
+}
+
 pub fn find_target(flow: Flow, notes: Catalog, groups: Groups, target: Target) -> List<Size> {
   proved require catalog.lists(notes.entries, flow)
   claim if lists(groups, flow, notes.entries, flow.groups.size) {
@@ -100,14 +105,7 @@ pub fn find_target(flow: Flow, notes: Catalog, groups: Groups, target: Target) -
 
   claim if succeeds and lists(groups, flow, notes.entries, flow.groups.size) {
     every at: Size {
-      result.has(at)
-        == (at < notes.entries.size
-          and references.target_has(
-            flow,
-            target,
-            notes.entries[at].speech,
-            notes.entries[at].number,
-          ))
+      result.has(at) == stands_for(flow, notes.entries, target, at)
     }
   }
 

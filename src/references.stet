@@ -2,7 +2,7 @@
 //
 // Here a note is known by its speech's position in the order, and its number in that speech.
 import ./names
-import ./notation { Flow, Group, Note, Span, Target }
+import ./notation { Flow, Group, Link, Note, Relation, Span, Target }
 
 pub spec fn has_code(flow: Flow, note: Note, speech: Int, number: Int) -> Bool {
   flow.order.find(note.code.speech) is some(found)
@@ -72,4 +72,39 @@ pub spec fn is_group_valid(flow: Flow, at: Int) -> Bool {
 
 pub spec fn are_groups_valid(flow: Flow) -> Bool {
   every at in 0..flow.groups.size { is_group_valid(flow, at) }
+}
+
+// Does one of the note's > or ^ links take in the note with this code?
+pub spec fn links_to(flow: Flow, note: Note, relation: Relation, speech: Int, number: Int) -> Bool {
+  any link in note.links {
+    link.relation == relation and target_has(flow, link.target, speech, number)
+  }
+}
+
+// An answer goes to an earlier speech of the other side's, and a repeat to one of its own side's.
+pub spec fn may_link(flow: Flow, from: Int, relation: Relation, to: Int) -> Bool {
+  0 <= to < from < flow.order.speeches.size
+    and (flow.order.speeches[to].side == flow.order.speeches[from].side) == (relation is :repeats)
+}
+
+// Does a link from the speech `from` name only notes that exist, and that it may link to?
+pub spec fn is_link_valid(flow: Flow, from: Int, link: Link) -> Bool {
+  target_exists(flow, link.target) and every other in flow.notes {
+    if flow.order.find(other.code.speech) is some(to)
+        and target_has(flow, link.target, to, other.code.number) {
+      may_link(flow, from, link.relation, to)
+    }
+  }
+}
+
+pub spec fn are_links_valid(flow: Flow, note: Note) -> Bool {
+  flow.order.find(note.code.speech) is some(from)
+    and every link in note.links { is_link_valid(flow, from, link) }
+}
+
+// Is the flow free of mistakes?
+pub spec fn is_valid(flow: Flow) -> Bool {
+  are_codes_valid(flow)
+    and are_groups_valid(flow)
+    and every note in flow.notes { are_links_valid(flow, note) }
 }
