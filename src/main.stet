@@ -8,6 +8,7 @@ import ./coverage
 import ./graph
 import ./mistakes { Mistakes }
 import ./notation
+import ./outline
 import ./report
 
 // Reports which points in a debate flow went unanswered.
@@ -30,7 +31,8 @@ const exit_output_lost: u8 = 3
 
 fn report_on(input: [u8]) -> Text {
   round = graph.link(notation.parse(notation.decode(input)))
-  report.render(round, coverage.judge(round))
+  findings = coverage.judge(round)
+  report.render(round, findings, outline.of(round, findings))
 }
 
 fn read_input(file: cli.FileOrDash?) -> List<u8> { io.reader_or_stdin(file?.path()).read_all() }

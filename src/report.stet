@@ -3,19 +3,12 @@ import printf
 import ./coverage { Finding }
 import ./graph { Graph }
 import ./order { Order, Turn }
+import ./outline { Heading, Section }
 
-// Every note is listed under the heading for its verdict. One that both repeats a point and adds a
-// disallowed response is listed under Disallowed too.
-pub fn render(graph: Graph, findings: [Finding]) -> Text {
-  var sections: List<Text> = [overview(graph)]
-  for side in graph.order.sides() { sections.push(drops(graph, findings, side)) }
-  sections.push(section("Disallowed", graph, findings, each => not each.disallowed.is_empty()))
-  sections.push(section("Covered", graph, findings, each => each.verdict is :covered))
-  sections.push(section("No speech left to answer", graph, findings, each => {
-    each.verdict is :last_word
-  }))
-
-  sections.join("\n")
+pub fn render(graph: Graph, findings: [Finding], sections: [Section]) -> Text {
+  var parts: List<Text> = [overview(graph)]
+  for each in sections { parts.push(section(graph, findings, each)) }
+  parts.join("\n")
 }
 
 fn overview(graph: Graph) -> Text {
@@ -36,38 +29,33 @@ fn overview(graph: Graph) -> Text {
   text
 }
 
-// Lists what one side dropped, under the turn in which it did so.
-fn drops(graph: Graph, findings: [Finding], side: Str) -> Text {
-  var body = "", count = 0, previous: Turn? = none
-  for at, finding in findings {
-    :dropped(turn) = finding.verdict else continue
-    if graph.order.side(turn.first) != side { continue }
+// Drops go under the turn in which they were made.
+fn section(graph: Graph, findings: [Finding], listed: Section) -> Text {
+  var text = "{heading(listed.heading)}: {listed.entries.size}\n", previous: Turn? = none
+  for each in listed.entries {
+    if each.dropped_in is some(turn) and previous != turn {
+      text.add("  in {turn_name(graph.order, turn)}\n")
+    }
 
-    if previous != turn { body.add("  in {turn_name(graph.order, turn)}\n") }
-    previous = turn
-    body.add(entry(graph, finding, at, indent: "    "))
-    count += 1
+    previous = each.dropped_in
+    indent = if each.dropped_in is none { "  " } else { "    " }
+    text.add(entry(graph, findings[each.note], each.note, indent))
   }
 
-  "Dropped by {side}: {count}\n{body}"
+  text
+}
+
+fn heading(kind: Heading) -> Text {
+  match kind {
+    :dropped_by(side) => "Dropped by {side}"
+    :disallowed => "Disallowed"
+    :covered => "Covered"
+    :last_word => "No speech left to answer"
+  }
 }
 
 fn turn_name(order: Order, turn: Turn) -> Text {
   order.speeches[turn.first..turn.last + 1].map(speech => speech.name).join("/")
-}
-
-fn section(
-  heading: Str,
-  graph: Graph,
-  findings: [Finding],
-  is_listed: fn(Finding) -> Bool,
-) -> Text {
-  var entries = List<Text>()
-  for at, finding in findings {
-    if is_listed(finding) { entries.push(entry(graph, finding, at, indent: "  ")) }
-  }
-
-  "{heading}: {entries.size}\n{entries.join("")}"
 }
 
 fn entry(graph: Graph, finding: Finding, at: Int, indent: Str) -> Text {
