@@ -4,6 +4,7 @@
 import ./coverage { Finding }
 import ./graph { Graph }
 import ./order { Turn }
+import ./outline { Heading, Section }
 import ./rules
 
 // Nobody is charged with a drop in a turn that wasn't theirs, or that came before the point.
@@ -107,6 +108,54 @@ pub proof fn a_point_left_out_is_not_covered(graph: Graph, point: Size, finding:
   }
 
   prove rules.makes(graph, point, point)
+}
+
+// A drop is listed under the side that gave every speech of the turn, and never under the side
+// whose point it was.
+pub proof fn a_drop_is_listed_under_its_maker(
+  graph: Graph,
+  sections: [Section],
+  section: Section,
+  entry: outline.Entry,
+) {
+  require outline.is_true_to(graph, sections)
+    and sections.has(section)
+    and section.entries.has(entry)
+  claim if section.heading is :dropped_by(side) {
+    side != graph.order.speeches[graph.notes[entry.note].speech].side
+      and entry.dropped_in is some(turn)
+      and every speech in turn.first..=turn.last { graph.order.speeches[speech].side == side }
+  }
+
+  prove outline.is_complete(graph, section)
+  prove outline.belongs(graph, entry.note, section.heading)
+}
+
+// No note is left out of the report.
+pub proof fn every_note_is_listed(graph: Graph, sections: [Section], note: Size) {
+  require outline.is_true_to(graph, sections) and note < graph.notes.size
+  claim any section in sections {
+    any entry in section.entries { entry.note == note }
+  }
+
+  if rules.is_disallowed(graph, note) {
+    spec target = graph.notes[note].answers.keys()[0]
+    every_note_makes_a_point(graph, target)
+    prove rules.is_new_response(graph, note, target)
+    prove outline.belongs(graph, note, :disallowed)
+  } else if graph.order.next_turn(graph.notes[note].speech) is some(turn) {
+    prove outline.belongs(graph, note, :covered)
+      or outline.belongs(graph, note, :dropped_by(graph.order.speeches[turn.first].side))
+  } else {
+    prove outline.belongs(graph, note, :last_word)
+  }
+}
+
+// A note is only under two headings if it's a repeat and one of them is Disallowed.
+pub proof fn no_note_has_two_verdicts(graph: Graph, note: Size, one: Heading, other: Heading) {
+  require outline.belongs(graph, note, one) and outline.belongs(graph, note, other)
+  claim one == other
+    or ((one is :disallowed or other is :disallowed) and not graph.notes[note].repeats.is_empty())
 }
 
 // Whatever a final speech answers, its side had named before that speech.

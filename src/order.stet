@@ -7,6 +7,13 @@ pub data Speech { name: Text, side: Text }
 
 // Elsewhere, a speech is identified by its position in `speeches`.
 pub type Order { pub readonly speeches: List<Speech>, positions: Map<Text, Size> }
+  // There's no third side, so all of a turn's speeches are one side's.
+  claim every a in @speeches {
+    every b in @speeches {
+      every c in @speeches { a.side == b.side or b.side == c.side or a.side == c.side }
+    }
+  }
+
   // Each speech is found by its own name, and no other name finds anything.
   claim every at, speech in @speeches { @positions.get(names.key(speech.name)) == at }
   claim every key, at in @positions { at < @speeches.size and names.key(@speeches[at].name) == key }
@@ -27,6 +34,10 @@ pub fn parse(text: Str) -> Order {
   entries = unicode.words(if preset is some(known) { known.speeches } else { text })
   var speeches = List<Speech>(), positions = Map<Text, Size>(), sides = Map<Text, Text>()
   for entry in entries {
+    invariant every speech in speeches {
+      any _, known in sides { known == speech.side }
+    }
+
     (name, side) = parse_entry(entry)
     if positions.has(names.key(name)) { fail Invalid { message: "the order lists {name} twice" } }
 
@@ -40,6 +51,8 @@ pub fn parse(text: Str) -> Order {
     fail Invalid { message: "the order needs exactly two sides, but has {sides.size}" }
   }
 
+  spec both = sides.values()
+  prove every speech in speeches { speech.side == both[0] or speech.side == both[1] }
   Order { speeches, positions }
 }
 
