@@ -43,9 +43,7 @@ pub spec fn is_right(graph: Graph, note: Int, finding: Finding) -> Bool {
 // Does a finding list just the note's answers in `turn`, those after it, and what the turn missed?
 pub spec fn lists_answers(graph: Graph, note: Int, turn: Turn, finding: Finding) -> Bool {
   (every reply: Size {
-    finding.timely.has(reply)
-      == (rules.replies_to(graph, reply, note)
-        and turn.first <= graph.notes[reply].speech <= turn.last)
+    finding.timely.has(reply) == rules.replies_in(graph, turn, reply, note)
   })
     and (every reply: Size {
       finding.late.has(reply)
@@ -177,5 +175,11 @@ fn has_answer_in(graph: Graph, responders: [List<Size>], point: Size, turn: Turn
 
 // Was `turn` the first chance to answer a point, and a final speech, which allows no new response?
 pub fn came_too_late(graph: Graph, point: Size, turn: Turn) -> Bool {
+  claim if any note in 0..graph.notes.size {
+    rules.makes(graph, note, point) and graph.order.next_turn(graph.notes[note].speech) == turn
+  } {
+    result == rules.had_no_way_to_answer(graph, turn, point)
+  }
+
   graph.order.is_final(turn.first) and graph.order.next_turn(graph.notes[point].speech) == turn
 }

@@ -4,7 +4,6 @@
 import cli
 import io
 import printf
-import ./coverage
 import ./graph
 import ./mistakes { Mistakes }
 import ./notation
@@ -31,8 +30,7 @@ const exit_output_lost: u8 = 3
 
 fn report_on(input: [u8]) -> Text {
   round = graph.link(notation.parse(notation.decode(input)))
-  findings = coverage.judge(round)
-  report.render(round, findings, outline.of(round, findings))
+  report.render(round, outline.of(round))
 }
 
 fn read_input(file: cli.FileOrDash?) -> List<u8> { io.reader_or_stdin(file?.path()).read_all() }

@@ -6,7 +6,19 @@ import ./rules
 
 pub type Heading = dropped_by(Text) | disallowed | covered | last_word
 
-pub data Entry { note: Size, dropped_in: Turn? }
+pub type Topic =
+  | repeats          // The notes that it repeats.
+  | new_response_to  // The notes to which it gives a new response in a final speech.
+  | covered_by       // The answers that cover it.
+  | in_part_by       // The answers that came in time, though it was dropped.
+  | left_unanswered  // The points that those answers missed.
+  | later_by         // The answers that came after it was dropped.
+  | came_too_late    // Its missed points that could only have been answered in a final speech.
+
+// A line below a note, which names at least one other.
+pub data Remark { topic: Topic, notes: List<Size> }
+
+pub data Entry { note: Size, dropped_in: Turn?, remarks: List<Remark> }
 
 pub data Section { heading: Heading, entries: List<Entry> }
 
@@ -28,6 +40,39 @@ pub spec fn belongs(graph: Graph, note: Int, heading: Heading) -> Bool {
   }
 }
 
+// Do the rules call for a remark on `note` that names `other`?
+pub spec fn is_named(graph: Graph, note: Int, topic: Topic, other: Size) -> Bool {
+  if not 0 <= note < graph.notes.size { return false }
+  if topic is :repeats { return graph.notes[note].repeats.has(other) }
+  if topic is :new_response_to { return rules.is_new_response(graph, note, other) }
+  if rules.is_disallowed(graph, note) { return false }
+
+  turn = graph.order.next_turn(graph.notes[note].speech) else return false
+  is_covered = rules.is_covered_in(graph, turn, note)
+  is_timely = rules.replies_in(graph, turn, other, note)
+  is_missed = rules.makes(graph, note, other) and not rules.is_answered_in(graph, turn, other)
+  match topic {
+    :covered_by => is_covered and is_timely
+    :in_part_by => not is_covered and is_timely
+    :left_unanswered => is_missed and any reply: Size { rules.replies_in(graph, turn, reply, note) }
+    :later_by => not is_covered
+      and rules.replies_to(graph, other, note)
+      and graph.notes[other].speech > turn.last
+    :came_too_late => is_missed and rules.had_no_way_to_answer(graph, turn, other)
+    :repeats | :new_response_to => false
+  }
+}
+
+// Do the remarks name just the notes that they should?
+pub spec fn are_right(graph: Graph, note: Int, remarks: [Remark]) -> Bool {
+  (every remark in remarks { not remark.notes.is_empty() }) and every topic: Topic {
+    every other: Size {
+      is_named(graph, note, topic, other)
+        == any remark in remarks { remark.topic == topic and remark.notes.has(other) }
+    }
+  }
+}
+
 // Does a section have just the notes that belong there, once each and in speaking order?
 pub spec fn is_complete(graph: Graph, section: Section) -> Bool {
   (every note in 0..graph.notes.size {
@@ -41,6 +86,7 @@ pub spec fn is_complete(graph: Graph, section: Section) -> Bool {
 
 pub spec fn is_right(graph: Graph, heading: Heading, entry: Entry) -> Bool {
   entry.note < graph.notes.size
+    and are_right(graph, entry.note, entry.remarks)
     and entry.dropped_in
       == if heading is :dropped_by(_) {
         graph.order.next_turn(graph.notes[entry.note].speech)
@@ -63,11 +109,10 @@ pub spec fn is_true_to(graph: Graph, sections: [Section]) -> Bool {
     }
 }
 
-pub fn of(graph: Graph, findings: [Finding]) -> List<Section> {
-  proved require findings.size == graph.notes.size
-  proved require every at, finding in findings { coverage.is_right(graph, at, finding) }
+pub fn of(graph: Graph) -> List<Section> {
   claim is_true_to(graph, result)
 
+  findings = coverage.judge(graph)
   var sections = List<Section>()
   sides = graph.order.sides()
   for count, side in sides {
@@ -131,12 +176,49 @@ fn entry_for(graph: Graph, note: Size, finding: Finding, heading: Heading) -> En
   proved require belongs(graph, note, heading)
   claim result.note == note and is_right(graph, heading, result)
 
-  Entry {
-    note,
-    dropped_in: if heading is :dropped_by(_) and finding.verdict is :dropped(turn) {
-      turn
-    } else {
-      none
-    },
+  dropped_in: Turn? = if heading is :dropped_by(_) and finding.verdict is :dropped(turn) {
+    turn
+  } else {
+    none
+  }
+
+  Entry { note, dropped_in, remarks: remarks_on(graph, note, finding) }
+}
+
+fn remarks_on(graph: Graph, note: Size, finding: Finding) -> List<Remark> {
+  proved require note < graph.notes.size and coverage.is_right(graph, note, finding)
+  claim are_right(graph, note, result)
+
+  var remarks = List<Remark>()
+  for count, topic in Topic.all {
+    invariant every remark in remarks { not remark.notes.is_empty() }
+    invariant every each: Topic {
+      every other: Size {
+        (Int(each) < count and is_named(graph, note, each, other))
+          == any remark in remarks { remark.topic == each and remark.notes.has(other) }
+      }
+    }
+
+    notes = named_by(graph, note, finding, topic)
+    if not notes.is_empty() { remarks.push(Remark { topic, notes }) }
+  }
+
+  remarks
+}
+
+fn named_by(graph: Graph, note: Size, finding: Finding, topic: Topic) -> List<Size> {
+  proved require note < graph.notes.size and coverage.is_right(graph, note, finding)
+  claim every other: Size { result.has(other) == is_named(graph, note, topic, other) }
+
+  prove if finding.timely.size > 0 { finding.timely.has(finding.timely[0]) }
+  match (topic, finding.verdict) {
+    (:repeats, _) => graph.notes[note].repeats.keys().sorted()
+    (:new_response_to, _) => finding.disallowed
+    (:covered_by, :covered) | (:in_part_by, :dropped(_)) => finding.timely
+    (:left_unanswered, :dropped(_)) if not finding.timely.is_empty() => finding.missed
+    (:later_by, :dropped(_)) => finding.late
+    (:came_too_late, :dropped(turn)) =>
+      finding.missed.filter(point => coverage.came_too_late(graph, point, turn))
+    else => []
   }
 }

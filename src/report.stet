@@ -1,13 +1,12 @@
-// Writes the findings out for a coach to read.
+// Writes the outline out for a coach to read.
 import printf
-import ./coverage { Finding }
 import ./graph { Graph }
 import ./order { Order, Turn }
-import ./outline { Heading, Section }
+import ./outline { Entry, Heading, Remark, Section }
 
-pub fn render(graph: Graph, findings: [Finding], sections: [Section]) -> Text {
+pub fn render(graph: Graph, sections: [Section]) -> Text {
   var parts: List<Text> = [overview(graph)]
-  for each in sections { parts.push(section(graph, findings, each)) }
+  for each in sections { parts.push(section(graph, each)) }
   parts.join("\n")
 }
 
@@ -30,7 +29,7 @@ fn overview(graph: Graph) -> Text {
 }
 
 // Drops go under the turn in which they were made.
-fn section(graph: Graph, findings: [Finding], listed: Section) -> Text {
+fn section(graph: Graph, listed: Section) -> Text {
   var text = "{heading(listed.heading)}: {listed.entries.size}\n", previous: Turn? = none
   for each in listed.entries {
     if each.dropped_in is some(turn) and previous != turn {
@@ -38,8 +37,7 @@ fn section(graph: Graph, findings: [Finding], listed: Section) -> Text {
     }
 
     previous = each.dropped_in
-    indent = if each.dropped_in is none { "  " } else { "    " }
-    text.add(entry(graph, findings[each.note], each.note, indent))
+    text.add(entry(graph, each))
   }
 
   text
@@ -58,9 +56,10 @@ fn turn_name(order: Order, turn: Turn) -> Text {
   order.speeches[turn.first..turn.last + 1].map(speech => speech.name).join("/")
 }
 
-fn entry(graph: Graph, finding: Finding, at: Int, indent: Str) -> Text {
-  var text = "{indent}{title(graph, at)}\n"
-  for remark in remarks(graph, finding, at) { text.add("{indent}    {remark}\n") }
+fn entry(graph: Graph, listed: Entry) -> Text {
+  indent = if listed.dropped_in is none { "  " } else { "    " }
+  var text = "{indent}{title(graph, listed.note)}\n"
+  for each in listed.remarks { text.add("{indent}    {remark(graph, listed.note, each)}\n") }
   text
 }
 
@@ -69,28 +68,20 @@ fn title(graph: Graph, at: Int) -> Text {
   if text.is_empty() { "{graph.code(at)}" } else { "{graph.code(at)}  {text}" }
 }
 
-fn remarks(graph: Graph, finding: Finding, at: Int) -> List<Text> {
-  var lines = List<Text>()
-  repeats = graph.notes[at].repeats.keys().sorted()
-  if not repeats.is_empty() { lines.push("repeats {codes(graph, repeats)}") }
-  if not finding.disallowed.is_empty() {
-    lines.push("disallowed: new response to {codes(graph, finding.disallowed)} in a final speech")
-  }
-
-  if finding.verdict is :covered { lines.push("covered by {responses(graph, finding.timely)}") }
-  if finding.verdict is :dropped(turn) {
-    if not finding.timely.is_empty() {
-      lines.push("answered only in part by {codes(graph, finding.timely)}")
-      lines.push("left unanswered: {codes(graph, finding.missed)}")
-    }
-
-    if not finding.late.is_empty() { lines.push("answered later by {codes(graph, finding.late)}") }
-    if finding.missed.any(point => coverage.came_too_late(graph, point, turn)) {
-      lines.push("first made after {graph.order.side(turn.first)}'s last chance for a new response")
+fn remark(graph: Graph, note: Size, said: Remark) -> Text {
+  match said.topic {
+    :repeats => "repeats {codes(graph, said.notes)}"
+    :new_response_to => "disallowed: new response to {codes(graph, said.notes)} in a final speech"
+    :covered_by => "covered by {responses(graph, said.notes)}"
+    :in_part_by => "answered only in part by {codes(graph, said.notes)}"
+    :left_unanswered => "left unanswered: {codes(graph, said.notes)}"
+    :later_by => "answered later by {codes(graph, said.notes)}"
+    :came_too_late => {
+      turn =
+        graph.order.next_turn(graph.notes[note].speech) else panic("a dropped note had a next turn")
+      "first made after {graph.order.side(turn.first)}'s last chance for a new response"
     }
   }
-
-  lines
 }
 
 fn codes(graph: Graph, notes: [Size]) -> Text { notes.map(at => graph.code(at).text()).join(", ") }

@@ -5,6 +5,11 @@ import ./order { Turn }
 // A note makes its own point, unless it's a repeat. Then it makes those of the notes it repeats.
 pub spec fn makes(graph: Graph, note: Int, point: Int) -> Bool {
   decreases note
+  claim if result {
+    0 <= point <= note < graph.notes.size
+      and graph.order.speeches[graph.notes[point].speech].side
+        == graph.order.speeches[graph.notes[note].speech].side
+  }
 
   if not 0 <= note < graph.notes.size { return false }
   if graph.notes[note].repeats.is_empty() { return point == note }
@@ -48,6 +53,10 @@ pub spec fn replies_to(graph: Graph, reply: Int, note: Int) -> Bool {
   any point: Size { makes(graph, note, point) and answers(graph, reply, point) }
 }
 
+pub spec fn replies_in(graph: Graph, turn: Turn, reply: Int, note: Int) -> Bool {
+  replies_to(graph, reply, note) and turn.first <= graph.notes[reply].speech <= turn.last
+}
+
 // Does any note in the turn answer the point?
 pub spec fn is_answered_in(graph: Graph, turn: Turn, point: Int) -> Bool {
   any other in 0..graph.notes.size {
@@ -67,4 +76,14 @@ pub spec fn is_disallowed(graph: Graph, note: Int) -> Bool {
   is_final(graph, note)
     and graph.notes[note].repeats.is_empty()
     and not graph.notes[note].answers.is_empty()
+}
+
+// Once the point was made, did the side that has `turn` give no speech but its final one?
+pub spec fn had_no_way_to_answer(graph: Graph, turn: Turn, point: Int) -> Bool {
+  0 <= point < graph.notes.size
+    and 0 <= turn.first < graph.order.speeches.size
+    and every speech in graph.notes[point].speech..graph.order.speeches.size {
+      speech == turn.first
+        or graph.order.speeches[speech].side != graph.order.speeches[turn.first].side
+    }
 }
