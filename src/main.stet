@@ -29,6 +29,19 @@ const exit_unreadable: u8 = 2
 const exit_output_lost: u8 = 3
 
 fn report_on(input: [u8]) -> Text {
+  // The claims on `link` and `render` carry over, since nothing comes between the steps.
+  claim before graph.link(flow) {
+    last notation.parse returned parsed and identical(parsed, flow)
+  }
+
+  claim before report.render(shown, _) {
+    last graph.link returned linked and identical(linked, shown)
+  }
+
+  claim if succeeds {
+    any report.render(_, _) returned text { text == result }
+  }
+
   round = graph.link(notation.parse(notation.decode(input)))
   report.render(round, outline.of(round))
 }
@@ -43,6 +56,11 @@ fn print_mistakes(file: cli.FileOrDash?, mistakes: Mistakes) {
 }
 
 fn main() -> u8 {
+  // Nothing is printed for a flow with a mistake, and it never exits with 0.
+  claim before io.with_stdout(_) { report_on returned _ }
+  claim if report_on failed { result == exit_bad_flow }
+  claim never uses Stdout except [io.with_stdout, cli.read, cli.report]
+
   options = cli.read<Options>("debateflow") catch e { return cli.report(e) }
   input = read_input(options.file) catch e { return io.report(exit_unreadable, "debateflow: {e}") }
   output = report_on(input) catch mistakes {

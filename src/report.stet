@@ -5,6 +5,8 @@ import ./order { Order, Turn }
 import ./outline { Entry, Heading, Remark, Section }
 
 pub fn render(graph: Graph, sections: [Section]) -> Text {
+  proved require outline.is_true_to(graph, sections)
+
   var parts: List<Text> = [overview(graph)]
   for each in sections { parts.push(section(graph, each)) }
   parts.join("\n")

@@ -22,6 +22,12 @@ printf 'order: ld\n1AC.1: plan\n' > round
 expect_exit 0 "$PROGRAM" round
 expect_text out 'Dropped by neg: 1'
 
+# A report that can't be written mustn't pass for a complete one.
+if [ -w /dev/full ]; then
+  expect_exit 3 sh -c '"$PROGRAM" round > /dev/full'
+  expect_text err 'the report is incomplete'
+fi
+
 printf '1NC.1 >1AC.2: no\n' >> round
 expect_exit 1 "$PROGRAM" round
 expect_text err 'round:3: 1AC.2 is missing'
