@@ -116,13 +116,18 @@ test "the whole report matches the model's" (seed: u64) {
   expect report_on(made_up.file(edit rng)) == made_up.report()
 }
 
-test "the model's rounds reach every kind of remark" {
-  var rng = random.new(1), reports = ""
+test "the model's rounds reach every kind of link and remark" {
+  var rng = random.new(1), files = "", reports = ""
   for _ in 0..200 {
     made_up = model.make_round(edit rng)
-    expect report_on(made_up.file(edit rng)) == made_up.report()
-    reports.add(made_up.report())
+    file = made_up.file(edit rng)
+    expected = made_up.report()
+    expect report_on(file) == expected
+    files.add(file)
+    reports.add(expected)
   }
+
+  for words in [">g", "^G", "> s", ".9-10", ".0-", "\r\n"] { expect files.contains(words) }
 
   for words in ["(grouped)", "only in part", "answered later", "disallowed:", "last chance", "/S"] {
     expect reports.contains(words)

@@ -3,9 +3,12 @@
 import random
 
 // A note. Its links are positions in `Round.notes`, which is in speaking order.
-data Jotting { speech: Int, number: Int, answers: List<Int>, repeats: List<Int> }
+data Jotting { speech: Int, number: Int, text: Text, answers: List<Int>, repeats: List<Int> }
 
 pub type Round { sides: List<Text>, notes: List<Jotting> }
+
+// Some of these look like codes, comments or headings, but none is one.
+const texts: List<Text> = ["", "plan", "order: ld", "#1, see S0.1", ">50% of café ^ > S0.1"]
 
 pub fn make_round(edit rng: random.Rng) -> Round {
   var round = Round { sides: [], notes: [] }
@@ -17,8 +20,12 @@ pub fn make_round(edit rng: random.Rng) -> Round {
   }
 
   for speech, side in round.sides {
-    for number in 1..=rng.below(4) {
-      var note = Jotting { speech, number, answers: [], repeats: [] }
+    // Numbers have gaps, and may pass 9, where they no longer sort as text does.
+    var number = [0, 1, 8][rng.below(3)]
+    for _ in 0..rng.below(5) {
+      text = texts[rng.below(texts.size)]
+      var note = Jotting { speech, number, text, answers: [], repeats: [] }
+      number += if rng.below(4) == 0 { 2 } else { 1 }
       for at, other in round.notes {
         odds = if speech - other.speech <= 2 { 3 } else { 9 }
         if other.speech == speech or rng.below(odds) > 0 { continue }
@@ -36,37 +43,62 @@ pub fn make_round(edit rng: random.Rng) -> Round {
   round
 }
 
-// The lines are shuffled, and each link is written in one of the ways that mean the same.
-pub fn Round.file(self, edit rng: random.Rng) -> Text {
+// The lines are shuffled, and each is written in one of the ways that mean the same.
+pub fn Round.lines(self, edit rng: random.Rng) -> List<Text> {
   order = List.filled_by(@sides.size, speech => "S{speech}={@sides[speech]}").join(" ")
-  var lines: List<Text> = ["order: {order}"]
+  var lines: List<Text> = ["order: {order}", "", "# S0.1 >S1.1: a comment"]
   for at, note in @notes {
-    var line = @code(at)
-    if not note.repeats.is_empty() { line.add(" ^{@ranges(note.repeats)}") }
-    if not note.answers.is_empty() {
-      lines.push("group g{at}: {@ranges(note.answers)}")
-      forms: List<Text> = [@codes(note.answers), @ranges(note.answers), "g{at}"]
-      line.add(" >{forms[rng.below(3)]}")
+    var links = List<Text>()
+    for (sign, targets) in [("^", note.repeats), (">", note.answers)] {
+      // The two parts may overlap, since naming a point twice is the same as naming it once.
+      end = rng.below(targets.size + 1)
+      for part in [targets[..end], targets[rng.below(end + 1)..]] {
+        if part.is_empty() { continue }
+
+        name = "g{lines.size}"
+        lines.push("group {any_case(name, edit rng)}: {@spans(part, edit rng)}")
+        target = if rng.below(3) == 0 { any_case(name, edit rng) } else { @spans(part, edit rng) }
+        links.push("{sign}{["", " "][rng.below(2)]}{target}")
+      }
     }
 
-    lines.push("{line}:")
+    rng.shuffle(edit links)
+    lines.push("{any_case(@code(at), edit rng)} {links.join(" ")}: {note.text}")
   }
 
   rng.shuffle(edit lines)
-  lines.join("\n")
+  lines
+}
+
+pub fn Round.file(self, edit rng: random.Rng) -> Text {
+  @lines(edit rng).join(["\n", "\r\n"][rng.below(2)])
+}
+
+fn any_case(word: Str, edit rng: random.Rng) -> Text {
+  if rng.below(2) == 0 { word.lower_ascii() } else { word.upper_ascii() }
 }
 
 fn Round.code(self, at: Int) -> Text { "S{@notes[at].speech}.{@notes[at].number}" }
 fn Round.codes(self, notes: [Int]) -> Text { notes.map(at => @code(at)).join(", ") }
 
-fn Round.ranges(self, notes: [Int]) -> Text {
-  var text = ""
+// Writes notes as codes, and joins most runs of them into ranges.
+fn Round.spans(self, notes: [Int], edit rng: random.Rng) -> Text {
+  var runs = List<(Int, Int)>()
   for at in notes {
-    if not (notes.has(at - 1) and @notes[at].number > 1) { text.add(" {@code(at)}") }
-    if not (notes.has(at + 1) and @notes[at + 1].number > 1) { text.add("-{@notes[at].number}") }
+    is_next = runs.last() is some((_, last))
+      and @notes[last].speech == @notes[at].speech
+      and @notes[last].number + 1 == @notes[at].number
+    if is_next and rng.below(4) > 0 { runs[runs.size - 1].1 = at } else { runs.push((at, at)) }
   }
 
-  text
+  var words = List<Text>()
+  for (first, last) in runs {
+    end: Text = if first == last and rng.below(4) > 0 { "" } else { "-{@notes[last].number}" }
+    words.push(any_case(@code(first), edit rng) + end)
+  }
+
+  rng.shuffle(edit words)
+  words.join([" ", ",", ", ", "\t"][rng.below(4)])
 }
 
 fn Round.select(self, is_wanted: fn(Int) -> Bool) -> List<Int> {
@@ -170,7 +202,8 @@ pub fn Round.report(self) -> Text {
         text.add("  in {@chance(at).map(speech => "S{speech}").join("/")}\n")
       }
 
-      text.add("{indent}{@code(at)}\n")
+      gap = if @notes[at].text.is_empty() { "" } else { "  " }
+      text.add("{indent}{@code(at)}{gap}{@notes[at].text}\n")
       for remark in described[at].1 { text.add("{indent}    {remark}\n") }
     }
   }
