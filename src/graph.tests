@@ -65,6 +65,21 @@ test "a range can end at the largest number" {
   expect linked("1AC.{top}:\n1NC.1 >1AC.{top}-{top}:").notes[1].answers.keys() == [0]
 }
 
+test "each bad link gets one error, and the errors are in the file's order" {
+  expect mistakes_in(
+    "1NC.1 >1AC.1-9 2AC.1-2 ^1AC.1:\n1AC.1 >x:\ngroup g: 1AC.7 1AC.8\n2AC.1:\n2AC.2:\n2AC.2:"
+  )
+    == [
+      "2: 1AC.2 is missing: no note has that code",
+      "2: 1NC.1 can't answer 2AC.1: it comes in a later speech",
+      "2: 1NC.1 can't repeat 1AC.1: it's the other side's point (> answers it)",
+      "3: 'x' is missing: no group has that name",
+      "4: 1AC.7 is missing: no note has that code",
+      "4: 1AC.8 is missing: no note has that code",
+      "7: 2AC.2 is already on line 6",
+    ]
+}
+
 test "a named group's points are checked like any others" {
   expect mistakes_in("group a: 1AC.1 1AC.9\n1AC.1:\n1NC.1 >a:")
     == ["2: 1AC.9 is missing: no note has that code"]

@@ -134,6 +134,33 @@ test "the model's rounds reach every kind of link and remark" {
   }
 }
 
+fn errors_in(file: Str) -> List<Text> {
+  _ = report_on(file) catch e {
+    return e.all.map(mistake => "{mistake.line}: {mistake.message}")
+  }
+
+  []
+}
+
+test "a stray link gets the model's error, on the right line" (seed: u64) {
+  var rng = random.new(seed)
+  (file, expected) = model.make_round(edit rng).file_with_stray_link(edit rng)
+  expect errors_in(file) == expected
+}
+
+test "the model's stray links reach every kind of error, and some are sound" {
+  var rng = random.new(1), errors = List<Text>()
+  for _ in 0..200 {
+    (file, expected) = model.make_round(edit rng).file_with_stray_link(edit rng)
+    expect errors_in(file) == expected
+    errors.push(expected.first() else "sound")
+  }
+
+  for words in ["missing", "later speech", "same speech", "same side", "other side", "sound"] {
+    expect errors.any(error => error.contains(words))
+  }
+}
+
 test "a note's text can't control the terminal" {
   expect report_on("order: ld\n1AC.1: a\tb\u{1b}[2J").contains("1AC.1  a b\u{fffd}[2J\n")
 }

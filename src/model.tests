@@ -74,6 +74,59 @@ pub fn Round.file(self, edit rng: random.Rng) -> Text {
   @lines(edit rng).join(["\n", "\r\n"][rng.below(2)])
 }
 
+// Writes the round with one more note, whose link is chosen with no regard for the rules. Returns
+// the file, and the errors that it should get.
+pub fn Round.file_with_stray_link(self, edit rng: random.Rng) -> (Text, List<Text>) {
+  from = rng.below(@sides.size)
+  (to, first) = if rng.choice(@notes) is some(note) and rng.below(5) > 0 {
+    (note.speech, note.number)
+  } else {
+    (rng.below(@sides.size), rng.below(12))
+  }
+
+  last = first + [0, 0, 1, 2][rng.below(4)]
+  span = "S{to}.{first}-{last}"
+  is_answer = rng.below(2) == 0
+  is_grouped = rng.below(2) == 0
+  note_line =
+    "S{from}.99 {if is_answer { ">" } else { "^" }}{if is_grouped { "stray" } else { span }}:"
+  span_line = if is_grouped { "group stray: {span}" } else { note_line }
+
+  var lines = @lines(edit rng)
+  lines.push(note_line)
+  lines.push_unique(span_line)
+  rng.shuffle(edit lines)
+  file = lines.join("\n")
+  for number in first..=last {
+    if not @notes.any(note => note.speech == to and note.number == number) {
+      return (
+        file,
+        [error_at(lines, span_line, "S{to}.{number} is missing: no note has that code")],
+      )
+    }
+  }
+
+  reason = @objection(from, is_answer, to) else return (file, [])
+  verb = if is_answer { "answer" } else { "repeat" }
+  (file, [error_at(lines, note_line, "S{from}.99 can't {verb} S{to}.{first}: {reason}")])
+}
+
+fn Round.objection(self, from: Int, is_answer: Bool, to: Int) -> Text? {
+  if to > from { return "it comes in a later speech" }
+  if to == from { return "it's in the same speech" }
+  if is_answer and @sides[to] == @sides[from] { return "it's the same side's point (^ repeats it)" }
+  if not is_answer and @sides[to] != @sides[from] {
+    return "it's the other side's point (> answers it)"
+  }
+
+  none
+}
+
+fn error_at(lines: [Text], line: Text, message: Str) -> Text {
+  index = lines.find(line) else panic("the line was just added")
+  "{index + 1}: {message}"
+}
+
 fn any_case(word: Str, edit rng: random.Rng) -> Text {
   if rng.below(2) == 0 { word.lower_ascii() } else { word.upper_ascii() }
 }
