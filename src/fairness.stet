@@ -131,6 +131,40 @@ pub proof fn a_drop_is_listed_under_its_maker(
   prove outline.belongs(graph, entry.note, section.heading)
 }
 
+// A note that gets a timely answer, alone or in a group, is listed under Covered, with that answer
+// after "covered by".
+pub proof fn the_credit_reaches_the_report(
+  graph: Graph,
+  sections: [Section],
+  answer: Size,
+  note: Size,
+) {
+  require outline.is_true_to(graph, sections)
+  require answer < graph.notes.size and graph.notes[answer].answers.has(note)
+  require not rules.is_final(graph, answer) and not rules.is_disallowed(graph, note)
+  require graph.order.next_turn(graph.notes[note].speech) is some(turn)
+    and graph.notes[answer].speech <= turn.last
+  claim any section in sections {
+    section.heading is :covered and any entry in section.entries {
+      entry.note == note
+        and any remark in entry.remarks { remark.topic is :covered_by and remark.notes.has(answer) }
+    }
+  }
+
+  a_link_is_a_reply(graph, answer, note)
+  prove outline.belongs(graph, note, :covered)
+  prove outline.is_named(graph, note, :covered_by, answer)
+  if sections.first_where(section => section.heading is :covered) is some(covered) {
+    prove outline.is_complete(graph, covered)
+    if covered.entries.first_where(entry => entry.note == note) is some(listed) {
+      prove outline.are_right(graph, note, listed.remarks)
+      prove any remark in listed.remarks {
+        remark.topic is :covered_by and remark.notes.has(answer)
+      }
+    }
+  }
+}
+
 // No note is left out of the report.
 pub proof fn every_note_is_listed(graph: Graph, sections: [Section], note: Size) {
   require outline.is_true_to(graph, sections) and note < graph.notes.size
