@@ -3,6 +3,7 @@
 ## Open questions about the spec
 - **May a final speech answer a point that was first made just before it?** Many judges let the 2NR answer what was new in the 1AR. The spec says that a new response in a final speech is disallowed, and gives no exception, so it's flagged and the point counts as dropped. The report says, beside such a drop, that no new response was allowed.
 - **Are two speeches in a row by one side one chance to answer, or two?** They're taken as one, since in policy debate the 2NC and the 1NR share out the 2AC's points between them.
+- **Is a note that's left out of a group dropped, if it's the same point as one inside?** With `2AC.1 ^1AC.1` and `2AC.2 ^1AC.1`, an answer to 2AC.1 alone covers 2AC.2 too, since a repeat is taken to be the point that it repeats. The spec says that a neighbor left out is dropped, and doesn't say whether two repeats of one point are neighbors.
 - **Is a "named group" a list of points that an answer names, or a group that has a name?** Both are accepted.
 
 ## Rules that must always hold
