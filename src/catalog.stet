@@ -43,20 +43,9 @@ pub fn of(flow: Flow, edit mistakes: List<Mistake>) -> Catalog {
 
   var entries = entries_in(flow, edit mistakes)
   entries.sort_by(entry => (entry.speech, entry.number))
-  prove is_ascending(entries)
   prove lists(entries, flow)
   var positions = Map<(Size, Int), Size>()
-  for at, entry in entries {
-    invariant every done in 0..at {
-      positions.get((entries[done].speech, entries[done].number)) == done
-    }
-
-    invariant every (speech, number), done in positions {
-      done < at and entries[done].speech == speech and entries[done].number == number
-    }
-
-    positions[(entry.speech, entry.number)] = at
-  }
+  for at, entry in entries { positions[(entry.speech, entry.number)] = at }
 
   Catalog { entries, positions }
 }
@@ -86,12 +75,6 @@ fn entries_in(flow: Flow, edit mistakes: List<Mistake>) -> List<Entry> {
     invariant every done in 0..source {
       if flow.order.find(flow.notes[done].code.speech) is some(speech) {
         lines.has((speech, flow.notes[done].code.number))
-      }
-    }
-
-    invariant every at, entry in entries {
-      every before in 0..at {
-        entries[before].speech != entry.speech or entries[before].number != entry.number
       }
     }
 

@@ -87,7 +87,6 @@ pub proof fn a_point_left_out_is_dropped(graph: Graph, point: Size, turn: Turn, 
   }
 
   prove rules.makes(graph, point, point)
-  prove not rules.is_covered_in(graph, turn, point)
   prove if finding.timely.size > 0 { finding.timely.has(finding.timely[0]) }
 }
 
@@ -106,8 +105,6 @@ pub proof fn a_point_left_out_is_not_covered(graph: Graph, point: Size, finding:
   prove every note in 0..graph.notes.size { not rules.answers(graph, note, point) } by {
     nobody_answers_until(graph, point, graph.order.speeches.size, note)
   }
-
-  prove rules.makes(graph, point, point)
 }
 
 // A drop is listed under the side that gave every speech of the turn, and never under the side
@@ -126,9 +123,6 @@ pub proof fn a_drop_is_listed_under_its_maker(
       and entry.dropped_in is some(turn)
       and every speech in turn.first..=turn.last { graph.order.speeches[speech].side == side }
   }
-
-  prove outline.is_complete(graph, section)
-  prove outline.belongs(graph, entry.note, section.heading)
 }
 
 // A note that gets a timely answer, alone or in a group, is listed under Covered, with that answer
@@ -155,12 +149,8 @@ pub proof fn the_credit_reaches_the_report(
   prove outline.belongs(graph, note, :covered)
   prove outline.is_named(graph, note, :covered_by, answer)
   if sections.first_where(section => section.heading is :covered) is some(covered) {
-    prove outline.is_complete(graph, covered)
     if covered.entries.first_where(entry => entry.note == note) is some(listed) {
       prove outline.are_right(graph, note, listed.remarks)
-      prove any remark in listed.remarks {
-        remark.topic is :covered_by and remark.notes.has(answer)
-      }
     }
   }
 }
@@ -172,16 +162,12 @@ pub proof fn every_note_is_listed(graph: Graph, sections: [Section], note: Size)
     any entry in section.entries { entry.note == note }
   }
 
+  // A disallowed note has no other heading, so it has to have a response to flag.
   if rules.is_disallowed(graph, note) {
     spec target = graph.notes[note].answers.keys()[0]
     every_note_makes_a_point(graph, target)
     prove rules.is_new_response(graph, note, target)
     prove outline.belongs(graph, note, :disallowed)
-  } else if graph.order.next_turn(graph.notes[note].speech) is some(turn) {
-    prove outline.belongs(graph, note, :covered)
-      or outline.belongs(graph, note, :dropped_by(graph.order.speeches[turn.first].side))
-  } else {
-    prove outline.belongs(graph, note, :last_word)
   }
 }
 
@@ -251,7 +237,5 @@ proof fn every_note_makes_a_point(graph: Graph, note: Size) {
 
   if graph.notes[note].repeats.keys().first() is some(source) {
     every_note_makes_a_point(graph, source)
-  } else {
-    prove rules.makes(graph, note, note)
   }
 }

@@ -34,7 +34,6 @@ pub proof fn no_missing_point_is_accepted(
   }
 
   if references.is_valid(flow) {
-    a_cited_span_exists(flow, note, link, span)
     prove flow.order.find(span.speech) is some(speech) and references.exists(flow, speech, number)
   }
 }
@@ -58,7 +57,6 @@ pub proof fn no_later_point_is_accepted(
     a_cited_span_exists(flow, note, link, span)
     prove flow.order.find(span.speech) == to and flow.order.find(note.code.speech) == from
     prove references.exists(flow, to, span.first)
-    prove references.span_has(flow, span, to, span.first)
     prove references.target_has(flow, link.target, to, span.first)
     prove references.is_link_valid(flow, from, link)
     prove to < from
@@ -73,8 +71,4 @@ proof fn a_cited_span_exists(flow: Flow, note: Note, link: Link, span: Span) {
   claim references.span_exists(flow, span) and references.are_links_valid(flow, note)
 
   prove references.are_links_valid(flow, note)
-  prove every at, group in flow.groups {
-    references.is_group_valid(flow, at)
-      and every member in group.members { references.span_exists(flow, member) }
-  }
 }

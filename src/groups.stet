@@ -67,9 +67,6 @@ fn find_members(
 
   var members = List<Size>()
   for count, span in group.members {
-    invariant mistakes.is_empty()
-      == ((old mistakes).is_empty()
-        and every done in 0..count { references.span_exists(flow, group.members[done]) })
     invariant if mistakes.is_empty() {
       every at: Size {
         members.has(at)

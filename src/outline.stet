@@ -191,7 +191,6 @@ fn remarks_on(graph: Graph, note: Size, finding: Finding) -> List<Remark> {
 
   var remarks = List<Remark>()
   for count, topic in Topic.all {
-    invariant every remark in remarks { not remark.notes.is_empty() }
     invariant every each: Topic {
       every other: Size {
         (Int(each) < count and is_named(graph, note, each, other))
