@@ -118,10 +118,24 @@ fn judge_note(graph: Graph, responders: [List<Size>], own: Lineage, at: Int) -> 
   answers = responders_to(responders, own.makes)
   prove every reply: Size { answers.has(reply) == rules.replies_to(graph, reply, at) }
   prove if missed.size > 0 { rules.makes(graph, at, missed[0]) and missed.has(missed[0]) }
+  timely = answers.filter(other => turn.has(graph.notes[other].speech))
+  late = answers.filter(other => graph.notes[other].speech > turn.last)
+
+  // These steps keep the proof's search short.
+  prove missed.is_empty() == rules.is_covered_in(graph, turn, at)
+  prove every reply: Size {
+    timely.has(reply) == rules.replies_in(graph, turn, reply, at)
+  }
+
+  prove every reply: Size {
+    late.has(reply)
+      == (rules.replies_to(graph, reply, at) and graph.notes[reply].speech > turn.last)
+  }
+
   Finding {
     verdict: if missed.is_empty() { :covered } else { :dropped(turn) },
-    timely: answers.filter(other => turn.has(graph.notes[other].speech)),
-    late: answers.filter(other => graph.notes[other].speech > turn.last),
+    timely,
+    late,
     missed,
     disallowed,
   }

@@ -47,11 +47,23 @@ fn trace_next(graph: Graph, earlier: [Lineage]) -> Lineage {
   }
 
   carried = answered_by(earlier, note.repeats)
+
+  // These steps keep the proof's search short.
+  prove every point: Size { makes.has(point) == rules.makes(graph, earlier.size, point) }
+  prove graph.order.is_final(note.speech) == rules.is_final(graph, earlier.size)
   if not graph.order.is_final(note.speech) {
     return Lineage { makes, answers: carried.union(made_by(earlier, note.answers)), disallowed: [] }
   }
 
   // Here a note answers only what it carries forward, whatever else it names.
+  prove every point: Size {
+    carried.has(point) == rules.answers(graph, earlier.size, point)
+  }
+
+  prove every target in note.answers {
+    carried.has_all(earlier[target].makes) != rules.is_new_response(graph, earlier.size, target)
+  }
+
   disallowed = note.answers.keys().filter(target => not carried.has_all(earlier[target].makes))
   Lineage { makes, answers: carried, disallowed }
 }
