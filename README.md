@@ -83,10 +83,27 @@ A note is one line: its codes, a colon, and any text. Lines can be in any order,
 It exits with 0 after a report, 1 for errors in the flow, 2 for a wrong option or an unreadable file, and 3 if the report couldn't be written.
 
 ## What's checked
-**Proved,** for every graph on which the judging finishes:
-- Every link in a graph goes to a note that exists, in an earlier speech: an answer to the other side, and a repeat to its own.
-- Each note gets one verdict. Unless it's disallowed itself, it's dropped exactly when the other side's next turn leaves one of its points unanswered, and the drop is charged to that turn.
-- No note is dropped if a note in that turn links to it as an answer, alone or in a group, outside a final speech. A new point that nobody repeats is never covered without such a link from some speech that isn't final.
+The proofs begin with the notes, groups and order as they were read from the file. They end with the report's outline: its headings, the notes under each, and the notes that each remark names. They cover every flow on which the program finishes.
+
+**Proved of the links** (src/references.stet has the terms, and src/faults.stet a second wording):
+- The graph has each of the flow's notes once, in speaking order, with its own text. A note's links go to exactly the notes that its codes, ranges and groups name: no member is lost, and no neighbor is taken in.
+- A flow that was read is refused exactly when it has a mistake: a link to a point that's missing, later, in the same speech or on the wrong side, a group that's missing or has a missing member, a note in an unknown speech, or a code or group name that's used twice. Then there's at least one error, no report is printed, and the exit code is 1.
+
+**Proved of the verdicts** (src/rules.stet has the terms, and src/fairness.stet what must never happen):
+- Unless a note is disallowed itself, it's dropped exactly when the other side's next turn leaves one of its points unanswered.
+- A note that's linked to as an answer from that turn, alone or in a group and outside a final speech, is covered by that very answer, unless it's disallowed itself.
+- A new point with no such link is dropped in that turn, whatever is said to its neighbors or in later speeches. This leaves out a point that's disallowed, and one that's repeated before that turn, since answering the repeat covers it.
 - Exactly the new responses in final speeches are flagged. Whatever a final speech does answer, its side had already named in an earlier speech.
 
-**Only tested:** reading the file, turning codes, ranges and group names into links, the errors, the notes listed after "covered by" and the other remarks, and the report's text. Whole reports are compared with a separate, plain model on generated rounds, and a script runs a flow of 250,000 notes.
+**Proved of the outline** (src/outline.stet):
+- Every note is listed once under its verdict. The only second listing is under Disallowed, for a repeat that adds a new response.
+- A drop is listed under the side that made it, with the turn that it passed up.
+- "Covered by" names exactly the notes that answered it in that turn, and there's always one. "Answered later by" names exactly those that answered a dropped note after that turn. The other remarks also appear exactly when they should, and stand for exactly the right notes.
+
+**Only tested:**
+- Reading the file: its lines, codes and speaking order, and which spellings count as one name.
+- Each error's wording and line, and that every mistake gets an error of its own.
+- Turning the outline into text and printing it. That includes the counts, the "in 1NC" lines, the "(grouped)" mark, and the order of the headings and of the remarks and their codes.
+- That shuffling the file's lines changes nothing, and that no input crashes the program. Some positions in lists are checked at run time, where a bug would stop it with exit code 101.
+
+Whole reports and errors are compared with a separate, plain model on generated rounds, which are shuffled and use the notation's different forms. A script runs a flow of 250,000 notes.
