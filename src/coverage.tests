@@ -53,10 +53,10 @@ test "a repeat is covered by an answer to it, to its original, or a repeat of an
   expect outcome("1AC.1; 1NC.1 >1AC.1; 2AC.1 ^1AC.1; 1NR.1 {link}", "2AC.1") == "covered, by 1NR.1"
 }
 
-test "a neighbor that's left out is covered only if it repeats the same point" {
+test "a neighbor that's left out is dropped, even if it repeats the same point" {
   round = "1AC.1; 1AC.2; 2AC.1 ^1AC.1; 2AC.2 ^1AC.1; 2AC.3 ^1AC.2; 2AC.4; 2NC.1 >2AC.1"
-  expect outcome(round, "2AC.2") == "covered, by 2NC.1"
-  expect outcome(round, each("2AC.3", "2AC.4")) == "dropped in 1NR"
+  expect outcome(round, "2AC.1") == "covered, by 2NC.1"
+  expect outcome(round, each("2AC.2", "2AC.3", "2AC.4")) == "dropped in 1NR"
 }
 
 test "a point that's left out is covered by an answer to its repeat in the same turn" {

@@ -75,6 +75,27 @@ test "a grouped answer covers its group, and not the point between" {
     """)
 }
 
+test "a group doesn't cover a neighbor that defends the same point" {
+  output = report_on("""
+    order: policy
+    1AC.1: Warming is real
+    1NC.1 >1AC.1: The models are wrong
+    1NC.2 >1AC.1: We can adapt
+    1NC.3 >1AC.1: It's too late
+    2AC.1 ^1AC.1 >1NC.1: The models have held up
+    2AC.2 ^1AC.1 >1NC.2: The poor can't adapt
+    2AC.3 ^1AC.1 >1NC.3: There's still time
+    2NC.1 >2AC.1-2: Group their first two
+    """)
+  expect output.contains("""
+    Dropped by neg: 1
+      in 2NC/1NR
+        2AC.3  There's still time
+            repeats 1AC.1
+
+    """)
+}
+
 test "a repeat that's answered in part shows what was left" {
   output = report_on("order: policy\n1AC.1:\n1AC.2:\n2AC.1 ^1AC.1,1AC.2: both\n1NR.1 >1AC.1:")
   expect output.contains("""
