@@ -107,6 +107,52 @@ pub proof fn a_point_left_out_is_not_covered(graph: Graph, point: Size, finding:
   }
 }
 
+// Does `answer` repeat nothing, and link only to other notes of the speech that `note` is in?
+spec fn leaves_out(graph: Graph, answer: Int, note: Int) -> Bool {
+  0 <= answer < graph.notes.size
+    and 0 <= note < graph.notes.size
+    and graph.notes[answer].repeats.is_empty()
+    and every target in graph.notes[answer].answers {
+      target != note and graph.notes[target].speech == graph.notes[note].speech
+    }
+}
+
+// An answer gets no credit for a note that it left out, whatever that note and its neighbors
+// repeat.
+pub proof fn an_answer_gets_no_credit_for_a_neighbor(
+  graph: Graph,
+  answer: Size,
+  note: Size,
+  finding: Finding,
+) {
+  require leaves_out(graph, answer, note) and coverage.is_right(graph, note, finding)
+  claim if finding.verdict is :covered | :dropped(_) {
+    not finding.timely.has(answer) and not finding.late.has(answer)
+  }
+}
+
+// Any note that the whole of the next turn leaves out is dropped there, unless it's disallowed.
+pub proof fn a_neighbor_left_out_is_dropped(
+  graph: Graph,
+  note: Size,
+  turn: Turn,
+  finding: Finding,
+) {
+  require note < graph.notes.size and coverage.is_right(graph, note, finding)
+  require graph.order.next_turn(graph.notes[note].speech) == turn
+  require every at, answer in graph.notes {
+    if turn.first <= answer.speech <= turn.last { leaves_out(graph, at, note) }
+  }
+
+  claim finding.verdict is :disallowed or finding.verdict == :dropped(turn)
+
+  nothing_is_covered_by_nobody(graph, note, finding)
+  if finding.timely.first() is some(answer) and finding.verdict is :covered {
+    prove finding.timely.has(answer)
+    an_answer_gets_no_credit_for_a_neighbor(graph, answer, note, finding)
+  }
+}
+
 // A drop is listed under the side that gave every speech of the turn, and never under the side
 // whose point it was.
 pub proof fn a_drop_is_listed_under_its_maker(
