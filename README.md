@@ -76,7 +76,7 @@ A note is one line: its codes, a colon, and any text. Lines can be in any order,
 
 ## How it's judged
 - **Drops.** A note is dropped unless the other side answers it in their next turn. Speeches in a row by one side, such as the 2NC and 1NR, are one turn. A later answer is shown, and the drop stands. An answer is a point too, and can be dropped.
-- **Repeats.** A repeat is the same point made again, and has to be answered again: by a link to it or to the original, or by repeating an earlier answer. It carries forward the answers of the notes that it repeats. If it repeats several points, all of them need an answer. Give a new reason its own note.
+- **Repeats.** A repeat is the same point made again, and has to be answered again: by a link to it or to the same point in another speech, or by repeating an earlier answer. A link to its neighbor in the same speech doesn't count, even if both repeat one point. It carries forward the answers of the notes that it repeats. If it repeats several points, all of them need an answer. Give a new reason its own note.
 - **Final speeches.** In a side's last speech, a note answers only what it carries forward with `^`. Any other response is disallowed: it covers nothing, and is owed no answer. That includes a response to a point that was new in the speech just before ([NOTES.md](NOTES.md) has the question).
 - **Errors.** A link to a point that's missing, later, in the same speech or on the wrong side is an error. Errors go to standard error as `FILE:LINE: message`, and there's then no report.
 
@@ -93,6 +93,7 @@ The proofs begin with the notes, groups and order as they were read from the fil
 - Unless a note is disallowed itself, it's dropped exactly when the other side's next turn leaves one of its points unanswered.
 - A note that's linked to as an answer from that turn, alone or in a group and outside a final speech, is covered by that very answer, unless it's disallowed itself.
 - A new point with no such link is dropped in that turn, whatever is said to its neighbors or in later speeches. This leaves out a point that's disallowed, and one that's repeated before that turn, since answering the repeat covers it.
+- A note that repeats nothing, and links only to a note's neighbors in its speech, never counts as an answer to it, whatever they repeat. If the whole turn is like that, the note is dropped, unless it's disallowed.
 - Exactly the new responses in final speeches are flagged. Whatever a final speech does answer, its side had already named in an earlier speech.
 
 **Proved of the outline** (src/outline.stet):

@@ -1,6 +1,7 @@
 // Decides which notes were covered, and which were dropped.
 import ./graph { Graph }
 import ./lineage { Lineage }
+import ./responses { Responses }
 import ./order { Turn }
 import ./rules
 
@@ -51,16 +52,8 @@ pub spec fn lists_answers(graph: Graph, note: Int, turn: Turn, finding: Finding)
     })
     and every point: Size {
       finding.missed.has(point)
-        == (rules.makes(graph, note, point) and not rules.is_answered_in(graph, turn, point))
+        == (rules.makes(graph, note, point) and not rules.is_answered_in(graph, turn, note, point))
     }
-}
-
-spec fn lists_responders(graph: Graph, responders: [List<Size>]) -> Bool {
-  responders.size == graph.notes.size and every point in 0..responders.size {
-    every note: Size {
-      responders[point].has(note) == rules.answers(graph, note, point)
-    }
-  }
 }
 
 // Returns a finding for each of the graph's notes.
@@ -69,53 +62,25 @@ pub fn judge(graph: Graph) -> List<Finding> {
   claim every at, finding in result { is_right(graph, at, finding) }
 
   lineages = lineage.trace_all(graph)
-  responders = responders_by_point(lineages)
-  List.filled_by(graph.notes.size, at => judge_note(graph, responders, lineages[at], at))
-}
-
-// Lists, for each point, the notes that answer it.
-fn responders_by_point(lineages: [Lineage]) -> List<List<Size>> {
-  claim result.size == lineages.size
-  claim every point in 0..result.size {
-    every note: Size {
-      result[point].has(note) == (note < lineages.size and lineages[note].answers.has(point))
-    }
-  }
-
-  var responders = List.filled(lineages.size, List<Size>())
-  for at, each in lineages {
-    for answered in each.answers {
-      invariant every point in 0..responders.size {
-        every note: Size {
-          responders[point].has(note)
-            == (note <= at
-              and lineages[note].answers.has(point)
-              and (note < at or not _rest.has(point)))
-        }
-      }
-
-      responders[answered].push(at)
-    }
-  }
-
-  responders
+  given = responses.by_point(graph, lineages)
+  List.filled_by(graph.notes.size, at => judge_note(graph, lineages, given, at))
 }
 
 // A note that repeats several points is only covered if all of them are answered.
-fn judge_note(graph: Graph, responders: [List<Size>], own: Lineage, at: Int) -> Finding {
-  proved require 0 <= at < graph.notes.size
-  proved require lists_responders(graph, responders) and lineage.is_true_to(graph, at, own)
+fn judge_note(graph: Graph, lineages: [Lineage], given: Responses, at: Size) -> Finding {
+  proved require at < graph.notes.size
+  proved require lineage.are_true_to(graph, lineages) and responses.is_true_to(graph, given)
   claim is_right(graph, at, result)
 
   note = graph.notes[at]
-  disallowed = own.disallowed.sorted()
+  disallowed = new_responses(graph, lineages, given, at)
   if note.repeats.is_empty() and not note.answers.is_empty() and graph.order.is_final(note.speech) {
     return Finding { verdict: :disallowed, disallowed }
   }
 
   turn = graph.order.next_turn(note.speech) else return Finding { verdict: :last_word, disallowed }
-  missed = missed_points(graph, responders, own.makes, turn)
-  answers = responders_to(responders, own.makes)
+  missed = missed_points(graph, given, at, lineages[at].makes, turn)
+  answers = answers_to_any(graph, given, at, lineages[at].makes)
   prove every reply: Size { answers.has(reply) == rules.replies_to(graph, reply, at) }
   prove if missed.size > 0 { rules.makes(graph, at, missed[0]) and missed.has(missed[0]) }
   timely = answers.filter(other => turn.has(graph.notes[other].speech))
@@ -141,50 +106,97 @@ fn judge_note(graph: Graph, responders: [List<Size>], own: Lineage, at: Int) -> 
   }
 }
 
-// Lists the notes that answer any of the points, in speaking order.
-fn responders_to(responders: [List<Size>], points: Set<Size>) -> List<Size> {
-  require every point in points { point < responders.size }
-  claim every note: Size {
-    result.has(note) == any point in points { responders[point].has(note) }
+// Lists the notes to which the one at `at` gives a new response in a final speech.
+fn new_responses(graph: Graph, lineages: [Lineage], given: Responses, at: Size) -> List<Size> {
+  proved require at < graph.notes.size
+  proved require lineage.are_true_to(graph, lineages) and responses.is_true_to(graph, given)
+  claim every target: Size {
+    result.has(target) == rules.is_new_response(graph, at, target)
   }
 
-  var notes = Set<Size>()
-  for point in points {
-    invariant every note: Size {
-      notes.has(note) == any done in points { not _rest.has(done) and responders[done].has(note) }
+  note = graph.notes[at]
+  if not graph.order.is_final(note.speech) { return [] }
+
+  var targets = List<Size>()
+  for linked in note.answers {
+    invariant every target: Size {
+      targets.has(target) == (not _rest.has(target) and rules.is_new_response(graph, at, target))
     }
 
-    notes.extend(responders[point])
+    if not answers_all(graph, lineages, given, at, linked) { targets.push(linked) }
   }
 
-  notes.keys().sorted()
+  targets.sorted()
+}
+
+fn answers_all(
+  graph: Graph,
+  lineages: [Lineage],
+  given: Responses,
+  reply: Size,
+  note: Size,
+) -> Bool {
+  proved require note < graph.notes.size
+  proved require lineage.are_true_to(graph, lineages) and responses.is_true_to(graph, given)
+  claim result == every point: Size {
+    if rules.makes(graph, note, point) { rules.answers(graph, reply, note, point) }
+  }
+
+  for point in lineages[note].makes {
+    if not responses.answers_to(graph, given, note, point).has(reply) { return false }
+  }
+
+  true
+}
+
+// Lists the notes that answer any of a note's points, in speaking order.
+fn answers_to_any(graph: Graph, given: Responses, note: Size, points: Set<Size>) -> List<Size> {
+  proved require responses.is_true_to(graph, given)
+  proved require every point in points { rules.makes(graph, note, point) }
+  claim every reply: Size {
+    result.has(reply) == any point in points { rules.answers(graph, reply, note, point) }
+  }
+
+  var replies = Set<Size>()
+  for point in points {
+    invariant every reply: Size {
+      replies.has(reply) == any done in points {
+        not _rest.has(done) and rules.answers(graph, reply, note, done)
+      }
+    }
+
+    replies.extend(responses.answers_to(graph, given, note, point))
+  }
+
+  replies.keys().sorted()
 }
 
 fn missed_points(
   graph: Graph,
-  responders: [List<Size>],
+  given: Responses,
+  note: Size,
   points: Set<Size>,
   turn: Turn,
 ) -> List<Size> {
-  require every point in points { point < responders.size }
-  proved require lists_responders(graph, responders)
+  proved require responses.is_true_to(graph, given)
+  proved require every point in points { rules.makes(graph, note, point) }
   claim every point: Size {
-    result.has(point) == (points.has(point) and not rules.is_answered_in(graph, turn, point))
+    result.has(point) == (points.has(point) and not rules.is_answered_in(graph, turn, note, point))
   }
 
   var missed = List<Size>()
   for point in points {
-    if not has_answer_in(graph, responders, point, turn) { missed.push(point) }
+    if not has_answer_in(graph, given, note, point, turn) { missed.push(point) }
   }
 
   missed.sorted()
 }
 
-fn has_answer_in(graph: Graph, responders: [List<Size>], point: Size, turn: Turn) -> Bool {
-  proved require lists_responders(graph, responders) and point < responders.size
-  claim result == rules.is_answered_in(graph, turn, point)
+fn has_answer_in(graph: Graph, given: Responses, note: Size, point: Size, turn: Turn) -> Bool {
+  proved require responses.is_true_to(graph, given) and rules.makes(graph, note, point)
+  claim result == rules.is_answered_in(graph, turn, note, point)
 
-  responders[point].any(other => turn.has(graph.notes[other].speech))
+  responses.answers_to(graph, given, note, point).any(reply => turn.has(graph.notes[reply].speech))
 }
 
 // Was `turn` the first chance to answer a point, and a final speech, which allows no new response?

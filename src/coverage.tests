@@ -59,6 +59,18 @@ test "a neighbor that's left out is dropped, even if it repeats the same point" 
   expect outcome(round, each("2AC.2", "2AC.3", "2AC.4")) == "dropped in 1NR"
 }
 
+test "an answer to the original covers each of its repeats" {
+  round = "1AC.1; 1NC.1 >1AC.1; 2AC.1 ^1AC.1; 2AC.2 ^1AC.1; 2NC.1 {each(">1AC.1", "^1NC.1")}"
+  expect outcome(round, each("2AC.1", "2AC.2")) == "covered, by 2NC.1"
+}
+
+test "carrying an answer forward doesn't stretch it to a neighbor" {
+  round = "1AC.1; 2AC.1 ^1AC.1; 2AC.2 ^1AC.1; 2NC.1 >2AC.1; 1NR.1 ^2NC.1; 2NR.1 ^2NC.1 >2AC.1-2"
+  expect outcome(round, "2AC.1") == "covered, by 2NC.1, by 1NR.1, late 2NR.1"
+  expect outcome(round, "2AC.2") == "dropped in 1NR"
+  expect outcome(round, "2NR.1") == "dropped in 2AR, new to 2AC.2"
+}
+
 test "a point that's left out is covered by an answer to its repeat in the same turn" {
   expect outcome("2NC.1; 1NR.1 ^2NC.1; 1AR.1 >1NR.1", "2NC.1") == "covered, by 1AR.1"
 }

@@ -81,7 +81,7 @@ pub proof fn a_point_left_out_is_dropped(graph: Graph, point: Size, turn: Turn, 
   claim finding.verdict == :dropped(turn) and finding.timely.is_empty()
 
   prove every at, note in graph.notes {
-    if note.speech <= turn.last { not rules.answers(graph, at, point) }
+    if note.speech <= turn.last { not rules.answers(graph, at, point, point) }
   } by {
     nobody_answers_until(graph, point, turn.last, at)
   }
@@ -102,7 +102,7 @@ pub proof fn a_point_left_out_is_not_covered(graph: Graph, point: Size, finding:
 
   claim finding.verdict is not :covered
 
-  prove every note in 0..graph.notes.size { not rules.answers(graph, note, point) } by {
+  prove every note in 0..graph.notes.size { not rules.answers(graph, note, point, point) } by {
     nobody_answers_until(graph, point, graph.order.speeches.size, note)
   }
 }
@@ -225,19 +225,19 @@ pub proof fn no_note_has_two_verdicts(graph: Graph, note: Size, one: Heading, ot
 }
 
 // Whatever a final speech answers, its side had named before that speech.
-pub proof fn every_answer_began_in_time(graph: Graph, note: Int, point: Int) {
-  require rules.answers(graph, note, point)
+pub proof fn every_answer_began_in_time(graph: Graph, note: Int, target: Size) {
+  require rules.responds_to(graph, note, target)
   decreases note
   claim any first in 0..=note {
-    rules.names(graph, first, point)
+    graph.notes[first].answers.has(target)
       and not rules.is_final(graph, first)
       and graph.order.speeches[graph.notes[first].speech].side
         == graph.order.speeches[graph.notes[note].speech].side
   }
 
-  if graph.notes[note].repeats.keys().first_where(other => rules.answers(graph, other, point))
+  if graph.notes[note].repeats.keys().first_where(other => rules.responds_to(graph, other, target))
       is some(source) {
-    every_answer_began_in_time(graph, source, point)
+    every_answer_began_in_time(graph, source, target)
   }
 }
 
@@ -252,11 +252,16 @@ proof fn nobody_answers_until(graph: Graph, point: Size, speech: Int, note: Int)
   }
 
   decreases note
-  claim not rules.answers(graph, note, point)
+  claim every target: Size {
+    if rules.responds_to(graph, note, target) { not rules.makes(graph, target, point) }
+  }
+
   claim note == point or not rules.makes(graph, note, point)
 
   prove every other in graph.notes[note].repeats {
-    not rules.answers(graph, other, point) and not rules.makes(graph, other, point)
+    not rules.makes(graph, other, point) and every target: Size {
+      if rules.responds_to(graph, other, target) { not rules.makes(graph, target, point) }
+    }
   } by {
     nobody_answers_until(graph, point, speech, other)
   }

@@ -176,13 +176,17 @@ fn Round.says(self, at: Int, point: Int) -> Bool {
   if repeats.is_empty() { at == point } else { repeats.any(other => @says(other, point)) }
 }
 
-fn Round.carries(self, at: Int, point: Int) -> Bool {
-  @notes[at].repeats.any(other => @meets(other, point))
+// Does the note at `at` answer `point` for the note `owner`? A link to its neighbor doesn't.
+fn Round.meets(self, at: Int, owner: Int, point: Int) -> Bool {
+  is_named = @notes[at].answers.any(other => {
+    @says(other, point) and (other == owner or @notes[other].speech != @notes[owner].speech)
+  })
+
+  @carries(at, owner, point) or (is_named and not @is_final(@notes[at].speech))
 }
 
-fn Round.meets(self, at: Int, point: Int) -> Bool {
-  is_named = @notes[at].answers.any(other => @says(other, point))
-  @carries(at, point) or (is_named and not @is_final(@notes[at].speech))
+fn Round.carries(self, at: Int, owner: Int, point: Int) -> Bool {
+  @notes[at].repeats.any(other => @meets(other, owner, point))
 }
 
 // Returns the headings that a note goes under, and the remarks below it.
@@ -192,7 +196,7 @@ fn Round.describe(self, at: Int) -> (List<Text>, List<Text>) {
   if not note.repeats.is_empty() { remarks.push("repeats {@codes(note.repeats)}") }
 
   fresh = note.answers.filter(other => {
-    @select(point => @says(other, point) and not @carries(at, point)).size > 0
+    @select(point => @says(other, point) and not @carries(at, other, point)).size > 0
   })
 
   if @is_final(note.speech) and not fresh.is_empty() {
@@ -205,9 +209,9 @@ fn Round.describe(self, at: Int) -> (List<Text>, List<Text>) {
   if chance.is_empty() { return (headings + ["No speech left to answer"], remarks) }
 
   points = @select(point => @says(at, point))
-  replies = @select(other => points.any(point => @meets(other, point)))
+  replies = @select(other => points.any(point => @meets(other, at, point)))
   timely = replies.filter(other => chance.has(@notes[other].speech))
-  missed = points.filter(point => not timely.any(other => @meets(other, point)))
+  missed = points.filter(point => not timely.any(other => @meets(other, at, point)))
   if missed.is_empty() {
     by = timely.map(other => {
       @code(other) + if @notes[other].answers.size > 1 { " (grouped)" } else { "" }

@@ -50,7 +50,7 @@ pub spec fn is_named(graph: Graph, note: Int, topic: Topic, other: Size) -> Bool
   turn = graph.order.next_turn(graph.notes[note].speech) else return false
   is_covered = rules.is_covered_in(graph, turn, note)
   is_timely = rules.replies_in(graph, turn, other, note)
-  is_missed = rules.makes(graph, note, other) and not rules.is_answered_in(graph, turn, other)
+  is_missed = rules.makes(graph, note, other) and not rules.is_answered_in(graph, turn, note, other)
   match topic {
     :covered_by => is_covered and is_timely
     :in_part_by => not is_covered and is_timely

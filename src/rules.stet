@@ -16,12 +16,6 @@ pub spec fn makes(graph: Graph, note: Int, point: Int) -> Bool {
   any other in graph.notes[note].repeats { makes(graph, other, point) }
 }
 
-// A note names a point if one of its > links goes to a note that makes it.
-pub spec fn names(graph: Graph, note: Int, point: Int) -> Bool {
-  0 <= note < graph.notes.size
-    and any other in graph.notes[note].answers { makes(graph, other, point) }
-}
-
 // Is the note in the last speech that its side gives?
 pub spec fn is_final(graph: Graph, note: Int) -> Bool {
   0 <= note < graph.notes.size
@@ -30,44 +24,63 @@ pub spec fn is_final(graph: Graph, note: Int) -> Bool {
     }
 }
 
-// A note answers what it carries forward and, unless it's in a final speech, what it names.
-pub spec fn answers(graph: Graph, note: Int, point: Int) -> Bool {
-  decreases note
+// A note responds to what it carries forward and, unless it's in a final speech, what it links to.
+pub spec fn responds_to(graph: Graph, reply: Int, target: Int) -> Bool {
+  decreases reply
+  claim if result { 0 <= target < reply < graph.notes.size }
 
-  if not 0 <= note < graph.notes.size { return false }
-  (names(graph, note, point) and not is_final(graph, note))
-    or any other in graph.notes[note].repeats { answers(graph, other, point) }
+  if not 0 <= reply < graph.notes.size { return false }
+  (not is_final(graph, reply) and any other in graph.notes[reply].answers { other == target })
+    or any other in graph.notes[reply].repeats { responds_to(graph, other, target) }
+}
+
+// Neighbors are different notes of one speech.
+pub spec fn are_neighbors(graph: Graph, one: Int, other: Int) -> Bool {
+  0 <= one < graph.notes.size
+    and 0 <= other < graph.notes.size
+    and one != other
+    and graph.notes[one].speech == graph.notes[other].speech
+}
+
+// Does `reply` answer a point that the note makes? It has to respond to that note, or to one that
+// makes the same point in another speech.
+pub spec fn answers(graph: Graph, reply: Int, note: Int, point: Int) -> Bool {
+  makes(graph, note, point) and any target: Size {
+    responds_to(graph, reply, target)
+      and makes(graph, target, point)
+      and not are_neighbors(graph, target, note)
+  }
 }
 
 // Does a note in a final speech link to `target` for a point that it doesn't carry an answer to?
 pub spec fn is_new_response(graph: Graph, note: Int, target: Int) -> Bool {
   is_final(graph, note) and any other in graph.notes[note].answers {
     other == target and any point: Size {
-      makes(graph, other, point) and not answers(graph, note, point)
+      makes(graph, other, point) and not answers(graph, note, other, point)
     }
   }
 }
 
 // Does `reply` answer at least one of the points that the note makes?
 pub spec fn replies_to(graph: Graph, reply: Int, note: Int) -> Bool {
-  any point: Size { makes(graph, note, point) and answers(graph, reply, point) }
+  any point: Size { answers(graph, reply, note, point) }
 }
 
 pub spec fn replies_in(graph: Graph, turn: Turn, reply: Int, note: Int) -> Bool {
   replies_to(graph, reply, note) and turn.first <= graph.notes[reply].speech <= turn.last
 }
 
-// Does any note in the turn answer the point?
-pub spec fn is_answered_in(graph: Graph, turn: Turn, point: Int) -> Bool {
-  any other in 0..graph.notes.size {
-    turn.first <= graph.notes[other].speech <= turn.last and answers(graph, other, point)
+// Does anything in the turn answer this point of the note's?
+pub spec fn is_answered_in(graph: Graph, turn: Turn, note: Int, point: Int) -> Bool {
+  any reply in 0..graph.notes.size {
+    turn.first <= graph.notes[reply].speech <= turn.last and answers(graph, reply, note, point)
   }
 }
 
 // Does the turn answer every point that the note makes?
 pub spec fn is_covered_in(graph: Graph, turn: Turn, note: Int) -> Bool {
   every point: Size {
-    if makes(graph, note, point) { is_answered_in(graph, turn, point) }
+    if makes(graph, note, point) { is_answered_in(graph, turn, note, point) }
   }
 }
 
