@@ -52,6 +52,14 @@ test "a link that can't be read says why" {
     == "2: '{stray}' is in the note's text: links go before the colon"
 }
 
+test "a link that slips past the colon is refused, and doesn't pass for a drop" {
+  stray = each(">econ", "> econ", "> 1AC.1", `">1AC.1"`, "no>1AC.1", ">1AC.1-1AC.2", ">1AC.1—no")
+  expect refusal("1NC.1: {stray} link\ngroup econ: 1AC.1")
+    == "2: '{stray}' is in the note's text: links go before the colon"
+  expect mistakes_in("order: 1=aff 2=neg\n2.1: >1.1 no link")
+    == ["2: '>1.1' is in the note's text: links go before the colon"]
+}
+
 test "a group needs one name and some points" {
   expect refusal(each("group: 1AC.1", "group a b: 1AC.1", "group 3: 1AC.1", "group a:"))
     == "2: a group has a name and its points, as in 'group econ: 1AC.1-3 1AC.5'"
