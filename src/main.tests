@@ -182,6 +182,14 @@ test "the model's stray links reach every kind of error, and some are sound" {
   }
 }
 
+test "no link is lost in a note's text, however it's written" (seed: u64) {
+  var rng = random.new(seed)
+  (file, line) = model.make_round(edit rng).file_with_link_in_text(edit rng)
+  errors = errors_in(file)
+  expect errors.size == 1 and errors[0].starts_with("{line}: ")
+  expect errors[0].ends_with("is in the note's text: links go before the colon")
+}
+
 test "a note's text can't control the terminal" {
   expect report_on("order: ld\n1AC.1: a\tb\u{1b}[2J").contains("1AC.1  a b\u{fffd}[2J\n")
 }

@@ -111,6 +111,28 @@ pub fn Round.file_with_stray_link(self, edit rng: random.Rng) -> (Text, List<Tex
   (file, [error_at(lines, note_line, "S{from}.99 can't {verb} S{to}.{first}: {reason}")])
 }
 
+// Writes the round with one more note, which has a link in its text. The link is in any form that
+// would work before the colon. Returns the file, and the note's line.
+pub fn Round.file_with_link_in_text(self, edit rng: random.Rng) -> (Text, Int) {
+  span = "S{rng.below(@sides.size)}.{rng.below(12)}{["", "-12"][rng.below(2)]}"
+  is_grouped = rng.below(2) == 0
+  gap = ["", "", " ", "\t "][rng.below(4)]
+  target = any_case(if is_grouped { "stray" } else { span }, edit rng)
+  link = "{[">", "^"][rng.below(2)]}{gap}{target}"
+
+  // A sign that stands between a word and a group's name is prose, as in "warming > econ".
+  var leads: List<Text> = ["", " ", " (", " “", " *"]
+  if gap.is_empty() or not is_grouped { leads.append(["no link ", "no link,", "see: ("]) }
+  if not is_grouped { leads.append(["no link", "no link -"]) }
+  tails: List<Text> = ["", " no link", ", S0.1", ".", ": no link", ")", "”", "—no", "'s", "/2", "^"]
+  note_line = "S1.99:{leads[rng.below(leads.size)]}{link}{tails[rng.below(tails.size)]}"
+
+  var lines = @lines(edit rng) + [note_line, "group stray: {span}"]
+  rng.shuffle(edit lines)
+  index = lines.find(note_line) else panic("the line was just added")
+  (lines.join("\n"), index + 1)
+}
+
 fn Round.objection(self, from: Int, is_answer: Bool, to: Int) -> Text? {
   if to > from { return "it comes in a later speech" }
   if to == from { return "it's in the same speech" }
