@@ -21,6 +21,6 @@
 - An answer is marked "(grouped)" if its own `>` links name more than one note.
 - Names of speeches, sides and groups are letters, digits and `_`, and ignore case. A group's name needs a letter, and its members are points and ranges, not other groups.
 - The order has exactly two sides. Notes' numbers may have gaps, but every number in a range has to exist.
-- Text after the colon is never a link. A word there that looks like a link to a point, such as `>1AC.1`, is an error. `> 1AC.1` and `>econ` are left as text.
+- Text after the colon is never a link, and what looks like one there is an error: a `>` or `^` before the code of one of the order's speeches or the name of one of the flow's groups, or a whole word such as `>3AC.1`. The exception is a sign between a word and a group's name, as in `warming > econ` or `tax->econ`, which is left as text.
 - Links are only checked once every line can be read. A range or a group gets one error for each use, at its first fault.
 - Control characters from the file are shown as U+FFFD, and a tab in a note's text as a space.

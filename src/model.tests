@@ -8,7 +8,7 @@ data Jotting { speech: Int, number: Int, text: Text, answers: List<Int>, repeats
 pub type Round { sides: List<Text>, notes: List<Jotting> }
 
 // Some of these look like codes, comments or headings, but none is one.
-const texts: List<Text> = ["", "plan", "order: ld", "#1, see S0.1", ">50% of café ^ > S0.1"]
+const texts: List<Text> = ["", "plan", "order: ld", "#1, see S0.1", ">50% of café ^ > S0 > g3"]
 
 pub fn make_round(edit rng: random.Rng) -> Round {
   var round = Round { sides: [], notes: [] }

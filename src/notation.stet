@@ -3,6 +3,7 @@ import unicode
 import ./mistakes { Invalid, Mistake, Mistakes }
 import ./names
 import ./order { Order }
+import ./strays
 
 // As in 1AC.3. The speech also gives the side, through the speaking order.
 pub data Code { speech: Text, number: Int }
@@ -66,12 +67,21 @@ pub fn parse(text: Str) -> Flow {
     mistakes.insert(0, Mistake { line: 1, message: "no speaking order: add 'order: policy', say" })
   }
 
+  // Such a link would be lost without a word, and its point reported as dropped.
+  known = strays.Names(speaking_order, groups)
+  for note in notes {
+    if known.find_link(note.text) is some(link) {
+      message = "'{link}' is in the note's text: links go before the colon"
+      mistakes.push(Mistake { line: note.line, message })
+    }
+  }
+
   if speaking_order is some(order) and mistakes.is_empty() { return Flow { order, notes, groups } }
-  fail Mistakes { all: mistakes }
+  fail Mistakes { all: mistakes.sorted_by(mistake => mistake.line) }
 }
 
 // Commas between codes are optional.
-fn words(text: Str) -> List<Str> {
+pub fn words(text: Str) -> List<Str> {
   unicode.split_where(text, c => c.is_space() or c == ',').filter(word => not word.is_empty())
 }
 
@@ -93,11 +103,6 @@ fn parse_note(line: Int, codes: [Str], body: Str) -> Note {
   first = codes.first() else fail Invalid { message: "a note starts with its code, such as 1AC.1" }
   code = parse_code(first)
     else fail Invalid { message: "can't read '{first}': a note's code looks like 1AC.1" }
-
-  // Such a link would be lost without a word, and its point reported as dropped.
-  if words(body).first_where(is_link) is some(link) {
-    fail Invalid { message: "'{link}' is in the note's text: links go before the colon" }
-  }
 
   Note { line, code, links: parse_links(codes[1..]), text: unicode.trim(body) }
 }
@@ -133,7 +138,7 @@ fn cut_sign(word: Str) -> (Relation?, Str) {
 const punctuation = ascii_set(".:;!?()[]")
 
 // Ordinary text, such as >50% or >1.5, isn't taken for a link.
-fn is_link(word: Str) -> Bool {
+pub fn looks_like_link(word: Str) -> Bool {
   (sign, rest) = cut_sign(word.trim_chars(punctuation))
   sign is not none and parse_span(rest) is some(span) and has_letter(span.speech)
 }

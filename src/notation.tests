@@ -60,6 +60,19 @@ test "a link that slips past the colon is refused, and doesn't pass for a drop" 
     == ["2: '>1.1' is in the note's text: links go before the colon"]
 }
 
+test "a comparison or an arrow in a note's text isn't a link" {
+  text = each("warming > econ", "warming>econ", "tax->econ", ">economy", "> 1AC", "up > 1.5", "x^2")
+  expect note_from("1NC.1: {text}\ngroup econ: 1AC.1").text == text
+}
+
+test "a link in a note's text is refused along with other lines, even if it names nothing" {
+  expect mistakes_in("1NC.1: >3AC.1\n: plan") == [
+    "1: no speaking order: add 'order: policy', say",
+    "1: '>3AC.1' is in the note's text: links go before the colon",
+    "2: a note starts with its code, such as 1AC.1",
+  ]
+}
+
 test "a group needs one name and some points" {
   expect refusal(each("group: 1AC.1", "group a b: 1AC.1", "group 3: 1AC.1", "group a:"))
     == "2: a group has a name and its points, as in 'group econ: 1AC.1-3 1AC.5'"
