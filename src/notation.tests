@@ -33,6 +33,14 @@ test "comments, blank lines and Windows files are read" {
   expect flow.notes.map(note => (note.line, note.text)) == [(3, "plan #1")]
 }
 
+test "a line break of another kind can't hide a note" {
+  above = each("# The 1NC", "1AC.2: plan")
+  expect refusal("{above}\r1NC.1: no")
+    == "2: this line holds U+000D, which may look like a line break: use a plain one"
+  expect refusal("{above}\u{2028}1NC.1: no")
+    == "2: this line holds U+2028, which may look like a line break: use a plain one"
+}
+
 test "a line that can't be read says why" {
   expect refusal("1AC.1 plan")
     == "2: expected codes, a colon and text, as in '1NC.1 >1AC.2: no link'"
