@@ -190,6 +190,24 @@ test "no link is lost in a note's text, however it's written" (seed: u64) {
   expect errors[0].ends_with("is in the note's text: links go before the colon")
 }
 
+// Unicode's line breaking algorithm requires a new line after each of these.
+const line_breaks: List<Text> = ["\r", "\u{b}", "\u{c}", "\u{85}", "\u{2028}", "\u{2029}"]
+
+test "no kind of line break turns a flow into a different one" (seed: u64) {
+  var rng = random.new(seed)
+  made_up = model.make_round(edit rng)
+  var lines = made_up.lines(edit rng)
+  at = rng.below(lines.size - 1)
+  next = lines.remove(at + 1)
+  is_between_words = not lines[at].is_empty() and not next.is_empty()
+  lines[at] += line_breaks[rng.below(line_breaks.size)] + next
+  if is_between_words {
+    expect errors_in(lines.join("\n")).any(error => error.starts_with("{at + 1}: "))
+  } else {
+    expect report_on(lines.join("\n")) == made_up.report()
+  }
+}
+
 test "a note's text can't control the terminal" {
   expect report_on("order: ld\n1AC.1: a\tb\u{1b}[2J").contains("1AC.1  a b\u{fffd}[2J\n")
 }
