@@ -23,4 +23,5 @@
 - The order has exactly two sides. Notes' numbers may have gaps, but every number in a range has to exist.
 - Text after the colon is never a link, and what looks like one there is an error: a `>` or `^` before the code of one of the order's speeches or the name of one of the flow's groups, or a whole word such as `>3AC.1`. The exception is a sign between a word and a group's name, as in `warming > econ` or `tax->econ`, which is left as text.
 - Links are only checked once every line can be read. A range or a group gets one error for each use, at its first fault.
-- Control characters from the file are shown as U+FFFD, and a tab in a note's text as a space.
+- A line ends with LF or CR LF. Any other line break in the middle of one, such as a lone CR or U+2028, is an error, even in a comment.
+- Other control characters from the file are shown as U+FFFD, and a tab in a note's text as a space.

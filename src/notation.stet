@@ -40,9 +40,10 @@ pub fn parse(text: Str) -> Flow {
   for index, written in text.lines() {
     line = index + 1
     content = unicode.trim(written)
-    if content.is_empty() or content.starts_with("#") { continue }
-
     {
+      refuse_line_breaks(content)
+      if content.is_empty() or content.starts_with("#") { continue }
+
       (head, some(body)) = content.cut(':') else fail Invalid {
         message: "expected codes, a colon and text, as in '1NC.1 >1AC.2: no link'",
       }
@@ -78,6 +79,18 @@ pub fn parse(text: Str) -> Flow {
 
   if speaking_order is some(order) and mistakes.is_empty() { return Flow { order, notes, groups } }
   fail Mistakes { all: mistakes.sorted_by(mistake => mistake.line) }
+}
+
+// What looks like the next line would otherwise be lost in this one's text or comment.
+fn refuse_line_breaks(line: Str) {
+  for c in line.chars {
+    if c is '\r' | '\u{b}' | '\u{c}' | '\u{85}' | '\u{2028}' | '\u{2029}' {
+      code = Int(c).hex(4).upper_ascii()
+      fail Invalid {
+        message: "this line holds U+{code}, which may look like a line break: use a plain one",
+      }
+    }
+  }
 }
 
 // Commas between codes are optional.
