@@ -108,6 +108,18 @@ test "a repeat that's answered in part shows what was left" {
     """)
 }
 
+test "only the point that came too late is excused" {
+  output = report_on("order: A1=a N1=n A2=a A3=a N2=n\nA1.1:\nA2.1:\nA3.1 ^A1.1 A2.1: both")
+  expect output.contains("""
+        A2.1
+            first made after n's last chance for a new response
+        A3.1  both
+            repeats A1.1, A2.1
+            first made after n's last chance for a new response: A2.1
+
+    """)
+}
+
 test "a flow with mistakes gets a line for each, and no report" with scenarios {
   with_tool(() => {
     expect run_command("", input: "order: ld\n1AC.1 >1NC.1:\n1NC.1 >1AC.2:") == CommandResult {
