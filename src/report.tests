@@ -1,0 +1,21 @@
+import random
+import ./model
+import ./notation
+
+// The proofs end with the outline, so they can't see a remark that's worded as if it were about
+// other notes.
+test "a remark names just the notes that it stands for, unless that's only its own" {
+  var rng = random.new(1)
+  for _ in 0..500 {
+    round = graph.link(notation.parse(model.make_round(edit rng).file(edit rng)))
+    codes = List.filled_by(round.notes.size, at => round.code(at).text())
+    for listed in outline.of(round).flat_map(each => each.entries) {
+      for said in listed.remarks {
+        named =
+          notation.words(remark(round, listed.note, said)).filter_map(word => codes.find(word))
+        expected: List<Size> = if said.notes == [listed.note] { [] } else { said.notes }
+        expect named == expected.map(at => Int(at))
+      }
+    }
+  }
+}
