@@ -250,13 +250,14 @@ fn Round.describe(self, at: Int) -> (List<Text>, List<Text>) {
   late = replies.filter(other => chance.all(speech => speech < @notes[other].speech))
   if not late.is_empty() { remarks.push("answered later by {@codes(late)}") }
   side = @sides[chance[0]]
-  had_no_way = missed.any(point => {
+  too_late = missed.filter(point => {
     speeches = List.filled_by(@sides.size, speech => speech)[@notes[point].speech..]
     speeches.all(speech => @sides[speech] != side or @is_final(speech))
   })
 
-  if had_no_way {
-    remarks.push("first made after {side}'s last chance for a new response")
+  if not too_late.is_empty() {
+    which: Text = if too_late == [at] { "" } else { ": {@codes(too_late)}" }
+    remarks.push("first made after {side}'s last chance for a new response{which}")
   }
 
   (headings + ["Dropped by {side}"], remarks)

@@ -81,7 +81,8 @@ fn remark(graph: Graph, note: Size, said: Remark) -> Text {
     :came_too_late => {
       turn =
         graph.order.next_turn(graph.notes[note].speech) else panic("a dropped note had a next turn")
-      "first made after {graph.order.side(turn.first)}'s last chance for a new response"
+      excuse = "first made after {graph.order.side(turn.first)}'s last chance for a new response"
+      if said.notes == [note] { excuse } else { "{excuse}: {codes(graph, said.notes)}" }
     }
   }
 }
