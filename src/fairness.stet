@@ -224,6 +224,57 @@ pub proof fn no_note_has_two_verdicts(graph: Graph, note: Size, one: Heading, ot
     or ((one is :disallowed or other is :disallowed) and not graph.notes[note].repeats.is_empty())
 }
 
+// An answer from before a final speech still counts when it's carried forward, even into one. It's
+// not flagged as new, and it covers an extension of what it answered, if that's due in this turn.
+pub proof fn a_carried_answer_counts(
+  graph: Graph,
+  carrier: Size,
+  answer: Size,
+  note: Size,
+  extension: Size,
+  of_carrier: Finding,
+  of_extension: Finding,
+) {
+  require carrier < graph.notes.size and graph.notes[carrier].repeats.has(answer)
+  require graph.notes[answer].answers.has(note)
+  require extension < graph.notes.size and graph.notes[extension].repeats.has(note)
+  require every other in graph.notes[extension].repeats { other == note }
+  require coverage.is_right(graph, carrier, of_carrier)
+    and coverage.is_right(graph, extension, of_extension)
+  claim not of_carrier.disallowed.has(note) and not of_carrier.disallowed.has(extension)
+  claim if graph.order.next_turn(graph.notes[extension].speech) is some(turn)
+      and turn.first <= graph.notes[carrier].speech <= turn.last {
+    of_extension.verdict is :covered and of_extension.timely.has(carrier)
+  }
+
+  every_note_makes_a_point(graph, extension)
+  prove not rules.is_final(graph, answer)
+  prove rules.responds_to(graph, answer, note) and rules.responds_to(graph, carrier, note)
+  prove every point: Size {
+    if rules.makes(graph, extension, point) { rules.answers(graph, carrier, extension, point) }
+  }
+}
+
+// In a final speech, a note that carries nothing forward has each of its links flagged, and gets no
+// credit for answering anything.
+pub proof fn a_last_minute_answer_is_flagged(
+  graph: Graph,
+  answer: Size,
+  note: Size,
+  of_answer: Finding,
+  of_note: Finding,
+) {
+  require rules.is_final(graph, answer) and graph.notes[answer].repeats.is_empty()
+  require note < graph.notes.size
+  require coverage.is_right(graph, answer, of_answer) and coverage.is_right(graph, note, of_note)
+  claim of_answer.disallowed.has(note) == graph.notes[answer].answers.has(note)
+  claim if of_note.verdict is :covered | :dropped(_) {
+    not of_note.timely.has(answer) and not of_note.late.has(answer)
+  }
+
+  every_note_makes_a_point(graph, note)
+}
+
 // Whatever a final speech answers, its side had named before that speech.
 pub proof fn every_answer_began_in_time(graph: Graph, note: Int, target: Size) {
   require rules.responds_to(graph, note, target)
