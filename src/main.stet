@@ -42,6 +42,11 @@ fn report_on(input: [u8]) -> Text {
     any report.render(_, _) returned text { text == result }
   }
 
+  // A flow is only refused for a mistake that one of the steps found.
+  claim if fails {
+    notation.decode failed or notation.parse failed or graph.link failed
+  }
+
   round = graph.link(notation.parse(notation.decode(input)))
   report.render(round, outline.of(round))
 }
@@ -59,6 +64,11 @@ fn main() -> u8 {
   // Nothing is printed for a flow with a mistake, and it never exits with 0.
   claim before io.with_stdout(_) { report_on returned _ }
   claim if report_on failed { result == exit_bad_flow }
+
+  // Any other flow's report is printed whole, or else the exit code says that it wasn't.
+  claim not (report_on returned _)
+    or (result == exit_output_lost and io.with_stdout failed)
+    or (result == 0 and any report_on(_) returned text { io.printed() == text.bytes })
   claim never uses Stdout except [io.with_stdout, cli.read, cli.report]
 
   options = cli.read<Options>("debateflow") catch e { return cli.report(e) }
