@@ -2,6 +2,8 @@
 
 ## Open questions about the spec
 - **May a final speech answer a point that was first made just before it?** Many judges let the 2NR answer what was new in the 1AR. The spec says that a new response in a final speech is disallowed, and gives no exception, so it's flagged and the point counts as dropped. The report says, beside such a drop, that no new response was allowed.
+- **Does repeating an old answer meet an extension that has answered it?** After `1NC.1 >1AC.1` and `2AC.1 ^1AC.1 >1NC.1`, a bare `2NC.1 ^1NC.1` covers 2AC.1, since a note with `^` is taken to say nothing new. It covers every other extension of 1AC.1 too, even one that its own `>` group leaves out. Many judges would call that a drop. The alternative is to make each new `>` a point of its own, but then a 1AR note that extends and answers could never be covered, unless the answer to the question above is yes.
+- **May a final speech share out its old answers to one note?** If 2NR.1 repeats two points, and two 2AR notes each carry an answer to one of them, 2NR.1 is covered. But either that also says `>2NR.1` is flagged, since that link claims both points. The alternative is to flag it only if the whole speech carries no answer to a point.
 - **Are two speeches in a row by one side one chance to answer, or two?** They're taken as one, since in policy debate the 2NC and the 1NR share out the 2AC's points between them.
 - **Is a "named group" a list of points that an answer names, or a group that has a name?** Both are accepted.
 
@@ -19,9 +21,9 @@
 - A point with no links is allowed in a final speech. Only responses are disallowed there.
 - A note that repeats a point and adds a disallowed response is listed twice: under Disallowed, and under the verdict on what it repeats.
 - An answer is marked "(grouped)" if its own `>` links name more than one note.
-- Names of speeches, sides and groups are letters, digits and `_`, and ignore case. A group's name needs a letter, and its members are points and ranges, not other groups.
+- Names of speeches, sides and groups are letters, digits and `_`, and ignore case. A mark that doesn't combine with its letter into one character is refused, so most Hindi and Thai words are. A group's name needs a letter, and its members are points and ranges, not other groups.
 - The order has exactly two sides. Notes' numbers may have gaps, but every number in a range has to exist.
 - Text after the colon is never a link, and what looks like one there is an error: a `>` or `^` before the code of one of the order's speeches or the name of one of the flow's groups, or a whole word such as `>3AC.1`. The exception is a sign between a word and a group's name, as in `warming > econ` or `tax->econ`, which is left as text.
-- Links are only checked once every line can be read. A range or a group gets one error for each use, at its first fault.
+- Links are only checked once every line can be read. A range or a group gets one error for each use, at its first fault. A note or a group whose own code or name is refused has its links or members checked only once that's mended.
 - A line ends with LF or CR LF. Any other line break in the middle of one, such as a lone CR or U+2028, is an error, even in a comment.
 - Other control characters from the file are shown as U+FFFD, and a tab in a note's text as a space.

@@ -78,23 +78,26 @@ A note is one line: its codes, a colon, and any text. Lines can be in any order,
 - **Drops.** A note is dropped unless the other side answers it in their next turn. Speeches in a row by one side, such as the 2NC and 1NR, are one turn. A later answer is shown, and the drop stands. An answer is a point too, and can be dropped.
 - **Repeats.** A repeat is the same point made again, and has to be answered again: by a link to it or to the same point in another speech, or by repeating an earlier answer. A link to its neighbor in the same speech doesn't count, even if both repeat one point. It carries forward the answers of the notes that it repeats. If it repeats several points, all of them need an answer. Give a new reason its own note.
 - **Final speeches.** In a side's last speech, a note answers only what it carries forward with `^`. Any other response is disallowed: it covers nothing, and is owed no answer. That includes a response to a point that was new in the speech just before ([NOTES.md](NOTES.md) has the question).
-- **Errors.** A link to a point that's missing, later, in the same speech or on the wrong side is an error. Errors go to standard error as `FILE:LINE: message`, and there's then no report.
+- **Errors.** A link to a point that's missing, later, in the same speech or on the wrong side is an error, and so is one that's written after the colon. Errors go to standard error as `FILE:LINE: message`, and there's then no report.
 
-It exits with 0 after a report, 1 for errors in the flow, 2 for a wrong option or an unreadable file, and 3 if the report couldn't be written.
+It exits with 0 after a report, 1 for errors in the flow, 2 for a wrong option or an unreadable file, 3 if the report couldn't be written, and 141 if its reader went away, as after `| head`.
+
+Time and memory grow in step with the number of notes, unless thousands of them share points. If 4,000 notes each repeat the same 4,000 points, it takes 1 s and 630 MB, and one point that's extended through 2,000 speeches takes 12 s.
 
 ## What's checked
 The proofs begin with the notes, groups and order as they were read from the file. They end with the report's outline: its headings, the notes under each, and the notes that each remark names. They cover every flow on which the program finishes.
 
 **Proved of the links** (src/references.stet has the terms, and src/faults.stet a second wording):
 - The graph has each of the flow's notes once, in speaking order, with its own text. A note's links go to exactly the notes that its codes, ranges and groups name: no member is lost, and no neighbor is taken in.
-- A flow that was read is refused exactly when it has a mistake: a link to a point that's missing, later, in the same speech or on the wrong side, a group that's missing or has a missing member, a note in an unknown speech, or a code or group name that's used twice. Then there's at least one error, no report is printed, and the exit code is 1.
+- A flow that was read is refused exactly when it has a mistake: a link to a point that's missing, later, in the same speech or on the wrong side, a group that's missing or has a missing member, a note in an unknown speech, or a code or group name that's used twice. Then there's at least one error, no report is printed, and the exit code is 1. For any other, the report is all that's printed and the exit code is 0, unless the write fails.
 
 **Proved of the verdicts** (src/rules.stet has the terms, and src/fairness.stet what must never happen):
 - Unless a note is disallowed itself, it's dropped exactly when the other side's next turn leaves one of its points unanswered.
 - A note that's linked to as an answer from that turn, alone or in a group and outside a final speech, is covered by that very answer, unless it's disallowed itself.
 - A new point with no such link is dropped in that turn, whatever is said to its neighbors or in later speeches. This leaves out a point that's disallowed, and one that's repeated before that turn, since answering the repeat covers it.
 - A note that repeats nothing, and links only to a note's neighbors in its speech, never counts as an answer to it, whatever they repeat. If the whole turn is like that, the note is dropped, unless it's disallowed.
-- Exactly the new responses in final speeches are flagged. Whatever a final speech does answer, its side had already named in an earlier speech.
+- Exactly the new responses in final speeches are flagged. A note there that carries nothing forward has every link flagged, and counts as an answer to nothing. Whatever a final speech does respond to, its side had already named in an earlier speech.
+- An answer that's carried forward, even into a final speech, isn't flagged for the note that it answered or for a repeat of just that note. It covers such a repeat if it comes in the next turn.
 
 **Proved of the outline** (src/outline.stet):
 - Every note is listed once under its verdict. The only second listing is under Disallowed, for a repeat that adds a new response.
@@ -102,8 +105,8 @@ The proofs begin with the notes, groups and order as they were read from the fil
 - "Covered by" names exactly the notes that answered it in that turn, and there's always one. "Answered later by" names exactly those that answered a dropped note after that turn. The other remarks also appear exactly when they should, and stand for exactly the right notes.
 
 **Only tested:**
-- Reading the file: its lines, codes and speaking order, and which spellings count as one name.
-- Each error's wording and line, and that every mistake gets an error of its own.
+- Reading the file: its lines, codes and speaking order, which spellings count as one name, and catching a link after the colon or an unusual line break.
+- Each error's wording and line, and which mistakes are reported when there are several. One can hide another until it's mended.
 - Turning the outline into text and printing it. That includes the counts, the "in 1NC" lines, the "(grouped)" mark, and the order of the headings and of the remarks and their codes.
 - That shuffling the file's lines changes nothing, and that no input crashes the program. Some positions in lists are checked at run time, where a bug would stop it with exit code 101.
 
