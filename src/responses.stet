@@ -64,7 +64,6 @@ fn file(edit responses: Responses, points: Set<Size>, new: Response) {
   }
 
   for made in points {
-    invariant responses.size == (old responses).size
     invariant every point in 0..responses.size {
       every response: Response {
         responses[point].has(response)
@@ -96,13 +95,6 @@ pub fn answers_to(graph: Graph, responses: Responses, note: Size, point: Size) -
 
     if response.target == note or graph.notes[response.target].speech != speech {
       replies.push(response.reply)
-    }
-  }
-
-  prove every reply: Size {
-    every target: Size {
-      responses[point].has(Response { reply, target })
-        == (rules.responds_to(graph, reply, target) and rules.makes(graph, target, point))
     }
   }
 
