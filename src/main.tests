@@ -108,6 +108,25 @@ test "a repeat that's answered in part shows what was left" {
     """)
 }
 
+test "a later answer is only shown if it's to a point that was left unanswered" {
+  output = report_on("""
+    order: policy
+    1AC.1: A carbon tax cuts emissions
+    1AC.2: Its revenue funds rebates
+    2AC.1 ^1AC.1-2: Extend both
+    2NC.1 >1AC.1: Industry moves abroad
+    2NR.1 ^2NC.1: Industry still moves abroad
+    """)
+  expect output.contains("""
+        2AC.1  Extend both
+            repeats 1AC.1, 1AC.2
+            answered only in part by 2NC.1
+            left unanswered: 1AC.2
+
+    Disallowed: 0
+    """)
+}
+
 test "only the point that came too late is excused" {
   output = report_on("order: A1=a N1=n A2=a A3=a N2=n\nA1.1:\nA2.1:\nA3.1 ^A1.1 A2.1: both")
   expect output.contains("""
