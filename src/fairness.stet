@@ -55,6 +55,19 @@ pub proof fn a_late_answer_is_shown(graph: Graph, answer: Size, note: Size, find
   a_link_is_a_reply(graph, answer, note)
 }
 
+// Answers that came in time never pass for a late one by being repeated.
+pub proof fn a_repeated_answer_is_not_late(
+  graph: Graph,
+  repeat: Size,
+  note: Size,
+  finding: Finding,
+) {
+  require repeat < graph.notes.size and graph.notes[repeat].answers.is_empty()
+  require note < graph.notes.size and coverage.is_right(graph, note, finding)
+  require every source in graph.notes[repeat].repeats { finding.timely.has(source) }
+  claim if finding.verdict is :dropped(_) { not finding.late.has(repeat) }
+}
+
 // A covered note always has an answer to show for it.
 pub proof fn nothing_is_covered_by_nobody(graph: Graph, note: Size, finding: Finding) {
   require note < graph.notes.size and coverage.is_right(graph, note, finding)

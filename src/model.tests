@@ -247,7 +247,11 @@ fn Round.describe(self, at: Int) -> (List<Text>, List<Text>) {
     remarks.push("left unanswered: {@codes(missed)}")
   }
 
-  late = replies.filter(other => chance.all(speech => speech < @notes[other].speech))
+  late = replies.filter(other => {
+    chance.all(speech => speech < @notes[other].speech)
+      and missed.any(point => @meets(other, at, point))
+  })
+
   if not late.is_empty() { remarks.push("answered later by {@codes(late)}") }
   side = @sides[chance[0]]
   too_late = missed.filter(point => {
