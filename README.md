@@ -75,7 +75,7 @@ A note is one line: its codes, a colon, and any text. Lines can be in any order,
 | `# text` | A comment |
 
 ## How it's judged
-- **Drops.** A note is dropped unless the other side answers it in their next turn. Speeches in a row by one side, such as the 2NC and 1NR, are one turn. A later answer is shown, and the drop stands. An answer is a point too, and can be dropped.
+- **Drops.** A note is dropped unless the other side answers it in their next turn. Speeches in a row by one side, such as the 2NC and 1NR, are one turn. A later answer to a point that was left unanswered is shown, and the drop stands. An answer is a point too, and can be dropped.
 - **Repeats.** A repeat is the same point made again, and has to be answered again: by a link to it or to the same point in another speech, or by repeating an earlier answer. A link to its neighbor in the same speech doesn't count, even if both repeat one point. It carries forward the answers of the notes that it repeats. If it repeats several points, all of them need an answer. Give a new reason its own note.
 - **Final speeches.** In a side's last speech, a note answers only what it carries forward with `^`. Any other response is disallowed: it covers nothing, and is owed no answer. That includes a response to a point that was new in the speech just before ([NOTES.md](NOTES.md) has the question).
 - **Errors.** A link to a point that's missing, later, in the same speech or on the wrong side is an error, and so is one that's written after the colon. Errors go to standard error as `FILE:LINE: message`, and there's then no report.
@@ -102,7 +102,7 @@ The proofs begin with the notes, groups and order as they were read from the fil
 **Proved of the outline** (src/outline.stet):
 - Every note is listed once under its verdict. The only second listing is under Disallowed, for a repeat that adds a new response.
 - A drop is listed under the side that made it, with the turn that it passed up.
-- "Covered by" names exactly the notes that answered it in that turn, and there's always one. "Answered later by" names exactly those that answered a dropped note after that turn. The other remarks also appear exactly when they should, and stand for exactly the right notes.
+- "Covered by" names exactly the notes that answered it in that turn, and there's always one. "Answered later by" names exactly those that came after that turn and answered a point that it had left unanswered. The other remarks also appear exactly when they should, and stand for exactly the right notes.
 
 **Only tested:**
 - Reading the file: its lines, codes and speaking order, which spellings count as one name, and catching a link after the colon or an unusual line break.

@@ -15,7 +15,7 @@ pub type Verdict =
 pub data Finding {
   verdict: Verdict,
   timely: List<Size> = [],      // The notes that answered it in the other side's next turn.
-  late: List<Size> = [],        // The notes that answered it after that.
+  late: List<Size> = [],        // The notes that answered one of its missed points after that.
   missed: List<Size> = [],      // The points that it makes, and that went unanswered in that turn.
   disallowed: List<Size> = [],  // The notes to which it gives a new response in a final speech.
 }
@@ -47,8 +47,7 @@ pub spec fn lists_answers(graph: Graph, note: Int, turn: Turn, finding: Finding)
     finding.timely.has(reply) == rules.replies_in(graph, turn, reply, note)
   })
     and (every reply: Size {
-      finding.late.has(reply)
-        == (rules.replies_to(graph, reply, note) and graph.notes[reply].speech > turn.last)
+      finding.late.has(reply) == rules.replies_late(graph, turn, reply, note)
     })
     and every point: Size {
       finding.missed.has(point)
@@ -84,7 +83,8 @@ fn judge_note(graph: Graph, lineages: [Lineage], given: Responses, at: Size) -> 
   prove every reply: Size { answers.has(reply) == rules.replies_to(graph, reply, at) }
   prove if missed.size > 0 { rules.makes(graph, at, missed[0]) and missed.has(missed[0]) }
   timely = answers.filter(other => turn.has(graph.notes[other].speech))
-  late = answers.filter(other => graph.notes[other].speech > turn.last)
+  late = answers_to_any(graph, given, at, Set.of(missed))
+    .filter(other => graph.notes[other].speech > turn.last)
 
   // These steps keep the proof's search short.
   prove missed.is_empty() == rules.is_covered_in(graph, turn, at)
@@ -93,8 +93,7 @@ fn judge_note(graph: Graph, lineages: [Lineage], given: Responses, at: Size) -> 
   }
 
   prove every reply: Size {
-    late.has(reply)
-      == (rules.replies_to(graph, reply, at) and graph.notes[reply].speech > turn.last)
+    late.has(reply) == rules.replies_late(graph, turn, reply, at)
   }
 
   Finding {

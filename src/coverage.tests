@@ -66,7 +66,7 @@ test "an answer to the original covers each of its repeats" {
 
 test "carrying an answer forward doesn't stretch it to a neighbor" {
   round = "1AC.1; 2AC.1 ^1AC.1; 2AC.2 ^1AC.1; 2NC.1 >2AC.1; 1NR.1 ^2NC.1; 2NR.1 ^2NC.1 >2AC.1-2"
-  expect outcome(round, "2AC.1") == "covered, by 2NC.1, by 1NR.1, late 2NR.1"
+  expect outcome(round, "2AC.1") == "covered, by 2NC.1, by 1NR.1"
   expect outcome(round, "2AC.2") == "dropped in 1NR"
   expect outcome(round, "2NR.1") == "dropped in 2AR, new to 2AC.2"
 }

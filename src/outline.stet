@@ -12,7 +12,7 @@ pub type Topic =
   | covered_by       // The answers that cover it.
   | in_part_by       // The answers that came in time, though it was dropped.
   | left_unanswered  // The points that those answers missed.
-  | later_by         // The answers that came after it was dropped.
+  | later_by         // The answers to its missed points that came after it was dropped.
   | came_too_late    // Its missed points that could only have been answered in a final speech.
 
 // A line below a note, which names at least one other.
@@ -55,9 +55,7 @@ pub spec fn is_named(graph: Graph, note: Int, topic: Topic, other: Size) -> Bool
     :covered_by => is_covered and is_timely
     :in_part_by => not is_covered and is_timely
     :left_unanswered => is_missed and any reply: Size { rules.replies_in(graph, turn, reply, note) }
-    :later_by => not is_covered
-      and rules.replies_to(graph, other, note)
-      and graph.notes[other].speech > turn.last
+    :later_by => rules.replies_late(graph, turn, other, note)
     :came_too_late => is_missed and rules.had_no_way_to_answer(graph, turn, other)
     :repeats | :new_response_to => false
   }

@@ -77,6 +77,15 @@ pub spec fn is_answered_in(graph: Graph, turn: Turn, note: Int, point: Int) -> B
   }
 }
 
+// Does `reply` come after the turn, and answer a point of the note's that the turn left unanswered?
+pub spec fn replies_late(graph: Graph, turn: Turn, reply: Int, note: Int) -> Bool {
+  any point: Size {
+    answers(graph, reply, note, point)
+      and graph.notes[reply].speech > turn.last
+      and not is_answered_in(graph, turn, note, point)
+  }
+}
+
 // Does the turn answer every point that the note makes?
 pub spec fn is_covered_in(graph: Graph, turn: Turn, note: Int) -> Bool {
   every point: Size {
