@@ -120,6 +120,39 @@ pub proof fn a_point_left_out_is_not_covered(graph: Graph, point: Size, finding:
   }
 }
 
+// Does the note answer something, while both of these are true? Its side will speak again, and the
+// other side will speak twice, so that it may still give a new response.
+spec fn invites_a_response(graph: Graph, note: Int) -> Bool {
+  0 <= note < graph.notes.size
+    and not graph.notes[note].answers.is_empty()
+    and not rules.is_final(graph, note)
+    and graph.order.next_turn(graph.notes[note].speech) is some(turn)
+    and any later in turn.first + 1..graph.order.speeches.size {
+      graph.order.speeches[later].side == graph.order.speeches[turn.first].side
+    }
+}
+
+// A note that gives an answer in time for a response is dropped, whatever it repeats, if the next
+// turn only repeats old answers or links to other notes from its speech or before.
+pub proof fn old_answers_dont_cover_a_new_one(
+  graph: Graph,
+  note: Size,
+  turn: Turn,
+  finding: Finding,
+) {
+  require invites_a_response(graph, note) and coverage.is_right(graph, note, finding)
+  require graph.order.next_turn(graph.notes[note].speech) == turn
+  require every reply in graph.notes {
+    if turn.first <= reply.speech <= turn.last {
+      every target in reply.answers {
+        target != note and graph.notes[target].speech <= graph.notes[note].speech
+      }
+    }
+  }
+
+  claim finding.verdict == :dropped(turn) and finding.missed.has(note)
+}
+
 // Does `answer` repeat nothing, and link only to other notes of the speech that `note` is in?
 spec fn leaves_out(graph: Graph, answer: Int, note: Int) -> Bool {
   0 <= answer < graph.notes.size

@@ -194,8 +194,12 @@ fn Round.chance(self, at: Int) -> List<Int> {
 }
 
 fn Round.says(self, at: Int, point: Int) -> Bool {
-  repeats = @notes[at].repeats
-  if repeats.is_empty() { at == point } else { repeats.any(other => @says(other, point)) }
+  note = @notes[at]
+  if at != point { return note.repeats.any(other => @says(other, point)) }
+
+  speeches_against = @sides[note.speech..].count(side => side != @sides[note.speech])
+  is_too_late = @is_final(note.speech) or speeches_against == 1
+  note.repeats.is_empty() or (not note.answers.is_empty() and not is_too_late)
 }
 
 // Does the note at `at` answer `point` for the note `owner`? A link to its neighbor doesn't.
