@@ -2,7 +2,6 @@
 
 ## Open questions about the spec
 - **May a final speech answer a point that was first made just before it?** Many judges let the 2NR answer what was new in the 1AR. The spec says that a new response in a final speech is disallowed, and gives no exception, so it's flagged and the point counts as dropped. The report says, beside such a drop, that no new response was allowed.
-- **Does repeating an old answer meet an extension that has answered it?** After `1NC.1 >1AC.1` and `2AC.1 ^1AC.1 >1NC.1`, a bare `2NC.1 ^1NC.1` covers 2AC.1, since a note with `^` is taken to say nothing new. It covers every other extension of 1AC.1 too, even one that its own `>` group leaves out. Many judges would call that a drop. The alternative is to make each new `>` a point of its own, but then a 1AR note that extends and answers could never be covered, unless the answer to the question above is yes.
 - **May a final speech share out its old answers to one note?** If 2NR.1 repeats two points, and two 2AR notes each carry an answer to one of them, 2NR.1 is covered. But either that also says `>2NR.1` is flagged, since that link claims both points. The alternative is to flag it only if the whole speech carries no answer to a point.
 - **Are two speeches in a row by one side one chance to answer, or two?** They're taken as one, since in policy debate the 2NC and the 1NR share out the 2AC's points between them.
 - **Is a "named group" a list of points that an answer names, or a group that has a name?** Both are accepted.
@@ -14,6 +13,7 @@
 4. Nobody is blamed for a point after which they had no speech, or for ignoring a disallowed response.
 5. A reference to a missing or later point is always an error, and a flow with an error gets no report, so a broken link can't pass for a drop.
 6. Every note appears in the report with one verdict, and the order of the file's lines doesn't change it.
+7. A note that makes a point of its own is never covered by merely repeating answers from before it.
 
 ## Other rules
 - Every speech in the order is taken to have been given. One with no notes drops all that it had to answer, and the report names it at the top.

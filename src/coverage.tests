@@ -87,6 +87,20 @@ test "a note that repeats two points needs both answered" {
   expect outcome("{round}; 1NR.1 >1AC.2", "2AC.1") == "covered, by 2NC.1, by 1NR.1"
 }
 
+test "a note's own point is answered by a link to it, or to a repeat of it" {
+  round = "1AC.1; 1NC.1 >1AC.1; 2AC.1 ^1AC.1 >1NC.1; 2NC.1 ^1NC.1 >2AC.1; 1NR.1 ^2NC.1"
+  notes = each("2NC.1", "1NR.1")
+  expect outcome("{round}; 1AR.1 {each(">2NC.1", ">1NR.1")}", notes) == "covered, by 1AR.1"
+  expect outcome("{round}; 1AR.1 {each(">1NC.1", "^2AC.1")}", notes) == "dropped in 1AR, by 1AR.1"
+}
+
+test "an extension makes no point of its own when no new response would be allowed" {
+  round = "1AC.1; 1NC.1 >1AC.1; 1AR.1 ^1AC.1 >1NC.1; 2NR.1 ^1NC.1 >1AR.1; 2AR.1 ^1AR.1 >2NR.1"
+  expect outcome(round, "1AR.1") == "covered, by 2NR.1"
+  expect outcome(round, "2NR.1") == "covered, by 2AR.1"
+  expect outcome(round, "2AR.1") == "last word"
+}
+
 test "a new response in a final speech is disallowed, and rescues nothing" {
   round = "1AC.1; 2AC.1 ^1AC.1; 1AR.1 ^2AC.1; 2NR.1 >1AR.1"
   expect outcome(round, "2NR.1") == "disallowed, new to 1AR.1"
@@ -99,7 +113,10 @@ test "a final speech can carry an answer forward" {
   links = each("^2NC.1", "^1NC.1", "^2NC.1 >1AR.1", "^1NC.1 >1AC.1")
   round = "1AC.1; 1NC.1 >1AC.1; 2AC.1 ^1AC.1 >1NC.1; 2NC.1 ^1NC.1 >2AC.1; 1AR.1 ^2AC.1 >2NC.1;"
     + "2NR.1 {links}; 2AR.1 ^1AR.1 >2NR.1"
-  expect outcome(round, "1AR.1") == "covered, by 2NR.1"
+
+  // 1AR.1 repeats 2AC.1's own point, which 2NC.1 answered and 1NC.1 didn't.
+  verdict = if links.starts_with("^2NC.1") { "covered" } else { "dropped in 2NR" }
+  expect outcome(round, "1AR.1") == "{verdict}, by 2NR.1"
   expect outcome(round, "2NR.1") == "covered, by 2AR.1"
   expect outcome(round, "2AR.1") == "last word"
 }

@@ -272,6 +272,7 @@ pub proof fn no_note_has_two_verdicts(graph: Graph, note: Size, one: Heading, ot
 
 // An answer from before a final speech still counts when it's carried forward, even into one. It's
 // not flagged as new, and it covers an extension of what it answered, if that's due in this turn.
+// If the extension invites a response that it doesn't get, only its own point is left unanswered.
 pub proof fn a_carried_answer_counts(
   graph: Graph,
   carrier: Size,
@@ -287,17 +288,23 @@ pub proof fn a_carried_answer_counts(
   require every other in graph.notes[extension].repeats { other == note }
   require coverage.is_right(graph, carrier, of_carrier)
     and coverage.is_right(graph, extension, of_extension)
-  claim not of_carrier.disallowed.has(note) and not of_carrier.disallowed.has(extension)
+
+  spec is_met =
+    not invites_a_response(graph, extension) or graph.notes[answer].answers.has(extension)
+  claim not of_carrier.disallowed.has(note)
+  claim if is_met { not of_carrier.disallowed.has(extension) }
   claim if graph.order.next_turn(graph.notes[extension].speech) is some(turn)
       and turn.first <= graph.notes[carrier].speech <= turn.last {
-    of_extension.verdict is :covered and of_extension.timely.has(carrier)
+    of_extension.timely.has(carrier)
+      and (every point in of_extension.missed { point == extension })
+      and if is_met { of_extension.verdict is :covered }
   }
 
-  every_note_makes_a_point(graph, extension)
+  every_note_makes_a_point(graph, note)
   prove not rules.is_final(graph, answer)
   prove rules.responds_to(graph, answer, note) and rules.responds_to(graph, carrier, note)
   prove every point: Size {
-    if rules.makes(graph, extension, point) { rules.answers(graph, carrier, extension, point) }
+    if rules.makes(graph, note, point) { rules.answers(graph, carrier, extension, point) }
   }
 }
 

@@ -1,7 +1,8 @@
 // Follows repeats back, to find what each note says and what it responds to.
 //
-// A repeat makes no point of its own. It makes the same points as the notes that it repeats, and
-// carries their answers forward. So a *point* here is always the note that first made it.
+// A repeat makes the same points as the notes that it repeats, and carries their answers forward.
+// If it answers something too, it may add a point of its own. A *point* here is always the note
+// that first made it.
 import ./graph { Graph, Note }
 import ./rules
 
@@ -39,12 +40,8 @@ fn trace_next(graph: Graph, earlier: [Lineage]) -> Lineage {
   claim is_true_to(graph, earlier.size, result)
 
   note = graph.notes[earlier.size]
-  makes = if note.repeats.is_empty() {
-    Set.of<Size>([earlier.size])
-  } else {
-    made_by(earlier, note.repeats)
-  }
-
+  var makes = made_by(earlier, note.repeats)
+  if has_own_point(graph, earlier.size) { makes.add(earlier.size) }
   carried = targets_of(earlier, note.repeats)
 
   // These steps keep the proof's search short.
@@ -54,6 +51,17 @@ fn trace_next(graph: Graph, earlier: [Lineage]) -> Lineage {
   // In a final speech, a note responds only to what it carries forward, whatever else it names.
   targets = if graph.order.is_final(note.speech) { carried } else { carried.union(note.answers) }
   Lineage { makes, targets }
+}
+
+fn has_own_point(graph: Graph, at: Size) -> Bool {
+  proved require at < graph.notes.size
+  claim result == rules.has_own_point(graph, at)
+
+  note = graph.notes[at]
+  if note.repeats.is_empty() { return true }
+  if note.answers.is_empty() or graph.order.is_final(note.speech) { return false }
+
+  graph.order.next_turn(note.speech) is some(turn) and not graph.order.is_final(turn.first)
 }
 
 fn made_by(lineages: [Lineage], notes: Set<Size>) -> Set<Size> {

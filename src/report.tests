@@ -4,7 +4,7 @@ import ./notation
 
 // The proofs end with the outline, so they can't see a remark that's worded as if it were about
 // other notes.
-test "a remark names just the notes that it stands for, unless that's only its own" {
+test "a remark names just the notes that it stands for, unless it excuses only its own" {
   var rng = random.new(1)
   for _ in 0..500 {
     round = graph.link(notation.parse(model.make_round(edit rng).file(edit rng)))
@@ -13,7 +13,8 @@ test "a remark names just the notes that it stands for, unless that's only its o
       for said in listed.remarks {
         named =
           notation.words(remark(round, listed.note, said)).filter_map(word => codes.find(word))
-        expected: List<Size> = if said.notes == [listed.note] { [] } else { said.notes }
+        is_own_excuse = said.topic is :came_too_late and said.notes == [listed.note]
+        expected: List<Size> = if is_own_excuse { [] } else { said.notes }
         expect named == expected.map(at => Int(at))
       }
     }

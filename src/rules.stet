@@ -2,7 +2,7 @@
 import ./graph { Graph }
 import ./order { Turn }
 
-// A note makes its own point, unless it's a repeat. Then it makes those of the notes it repeats.
+// A note makes the points of the notes that it repeats, and perhaps one of its own.
 pub spec fn makes(graph: Graph, note: Int, point: Int) -> Bool {
   decreases note
   claim if result {
@@ -12,8 +12,24 @@ pub spec fn makes(graph: Graph, note: Int, point: Int) -> Bool {
   }
 
   if not 0 <= note < graph.notes.size { return false }
-  if graph.notes[note].repeats.is_empty() { return point == note }
-  any other in graph.notes[note].repeats { makes(graph, other, point) }
+  (point == note and has_own_point(graph, note))
+    or any other in graph.notes[note].repeats { makes(graph, other, point) }
+}
+
+// A repeat only has a point of its own if it answers something too, outside a final speech, and the
+// other side has two speeches left. With fewer, no new response to that point would be allowed.
+pub spec fn has_own_point(graph: Graph, note: Int) -> Bool {
+  if not 0 <= note < graph.notes.size { return false }
+  if graph.notes[note].repeats.is_empty() { return true }
+
+  speeches = graph.order.speeches
+  side = speeches[graph.notes[note].speech].side
+  not graph.notes[note].answers.is_empty()
+    and not is_final(graph, note)
+    and any next in graph.notes[note].speech..speeches.size {
+      speeches[next].side != side
+        and any later in next + 1..speeches.size { speeches[later].side != side }
+    }
 }
 
 // Is the note in the last speech that its side gives?
