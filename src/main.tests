@@ -96,6 +96,92 @@ test "a group doesn't cover a neighbor that defends the same point" {
     """)
 }
 
+test "a group doesn't cover a neighbor by the old answer that it carries" {
+  output = report_on("""
+    order: policy
+    1AC.1: A carbon tax cuts emissions
+    1NC.1 >1AC.1: Industry moves abroad
+    2AC.1 ^1AC.1: It worked in Sweden
+    2AC.2 ^1AC.1: It worked in Canada
+    2AC.3 ^1AC.1: It worked in Britain
+    2NC.1 ^1NC.1 >2AC.1-2: Both lost their factories
+    """)
+  expect output == """
+    Order: 1AC 1NC 2AC 2NC 1NR 1AR 2NR 2AR
+    No notes, so taken as silent: 1NR 1AR 2NR 2AR
+
+    Dropped by aff: 2
+      in 2AC
+        1NC.1  Industry moves abroad
+      in 1AR
+        2NC.1  Both lost their factories
+            repeats 1NC.1
+
+    Dropped by neg: 1
+      in 2NC/1NR
+        2AC.3  It worked in Britain
+            repeats 1AC.1
+
+    Disallowed: 0
+
+    Covered: 3
+      1AC.1  A carbon tax cuts emissions
+          covered by 1NC.1
+      2AC.1  It worked in Sweden
+          repeats 1AC.1
+          covered by 2NC.1 (grouped)
+      2AC.2  It worked in Canada
+          repeats 1AC.1
+          covered by 2NC.1 (grouped)
+
+    No speech left to answer: 0
+
+    """
+}
+
+test "a group in a final speech doesn't cover a neighbor either" {
+  output = report_on("""
+    order: ld
+    1AC.1: A carbon tax cuts emissions
+    1NC.1 >1AC.1: Industry moves abroad
+    1AR.1 ^1AC.1: It worked in Sweden
+    1AR.2 ^1AC.1: It worked in Canada
+    1AR.3 ^1AC.1: It worked in Britain
+    2NR.1 ^1NC.1 >1AR.1-2: Both lost their factories
+    """)
+  expect output == """
+    Order: 1AC 1NC 1AR 2NR 2AR
+    No notes, so taken as silent: 2AR
+
+    Dropped by aff: 2
+      in 1AR
+        1NC.1  Industry moves abroad
+      in 2AR
+        2NR.1  Both lost their factories
+            repeats 1NC.1
+
+    Dropped by neg: 1
+      in 2NR
+        1AR.3  It worked in Britain
+            repeats 1AC.1
+
+    Disallowed: 0
+
+    Covered: 3
+      1AC.1  A carbon tax cuts emissions
+          covered by 1NC.1
+      1AR.1  It worked in Sweden
+          repeats 1AC.1
+          covered by 2NR.1 (grouped)
+      1AR.2  It worked in Canada
+          repeats 1AC.1
+          covered by 2NR.1 (grouped)
+
+    No speech left to answer: 0
+
+    """
+}
+
 test "repeating an old answer doesn't cover the extension that answered it" {
   output = report_on("""
     order: policy
