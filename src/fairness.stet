@@ -199,6 +199,52 @@ pub proof fn a_neighbor_left_out_is_dropped(
   }
 }
 
+// An answer gets no credit for a note that it left out, if it names a neighbor that makes all of
+// that note's points. Nothing else that it links to or repeats can help, except a link to that
+// note.
+pub proof fn a_group_gets_no_credit_for_a_neighbor(
+  graph: Graph,
+  answer: Size,
+  named: Size,
+  note: Size,
+  finding: Finding,
+) {
+  require answer < graph.notes.size and graph.notes[answer].answers.has(named)
+  require note < graph.notes.size and graph.notes[note].speech == graph.notes[named].speech
+  require not graph.notes[answer].answers.has(note) and not rules.responds_to(graph, answer, note)
+  require every point: Size {
+    if rules.makes(graph, note, point) { rules.makes(graph, named, point) }
+  }
+
+  require coverage.is_right(graph, note, finding)
+  claim if finding.verdict is :covered | :dropped(_) {
+    not finding.timely.has(answer) and not finding.late.has(answer)
+  }
+}
+
+// A note is dropped if nothing in the next turn links to it, and all of that turn's notes name a
+// neighbor that shares one of its points. That point is left unanswered, whatever they carry.
+pub proof fn a_shared_point_left_out_is_dropped(
+  graph: Graph,
+  note: Size,
+  point: Size,
+  turn: Turn,
+  finding: Finding,
+) {
+  require rules.makes(graph, note, point) and coverage.is_right(graph, note, finding)
+  require graph.order.next_turn(graph.notes[note].speech) == turn
+  require every answer in graph.notes {
+    if turn.first <= answer.speech <= turn.last {
+      not answer.answers.has(note) and any named in answer.answers {
+        graph.notes[named].speech == graph.notes[note].speech and rules.makes(graph, named, point)
+      }
+    }
+  }
+
+  claim finding.verdict is :disallowed
+    or (finding.verdict == :dropped(turn) and finding.missed.has(point))
+}
+
 // A drop is listed under the side that gave every speech of the turn, and never under the side
 // whose point it was.
 pub proof fn a_drop_is_listed_under_its_maker(

@@ -202,13 +202,19 @@ fn Round.says(self, at: Int, point: Int) -> Bool {
   note.repeats.is_empty() or (not note.answers.is_empty() and not is_too_late)
 }
 
-// Does the note at `at` answer `point` for the note `owner`? A link to its neighbor doesn't.
+// Does the note at `at` answer `point` for the note `owner`?
 fn Round.meets(self, at: Int, owner: Int, point: Int) -> Bool {
-  is_named = @notes[at].answers.any(other => {
-    @says(other, point) and (other == owner or @notes[other].speech != @notes[owner].speech)
-  })
+  links = @notes[at].answers
+  named = links.filter(other => @says(other, point))
+  if not links.has(owner) and named.any(other => @notes[other].speech == @notes[owner].speech) {
+    return @carries_link(at, owner)
+  }
 
-  @carries(at, owner, point) or (is_named and not @is_final(@notes[at].speech))
+  @carries(at, owner, point) or (not named.is_empty() and not @is_final(@notes[at].speech))
+}
+
+fn Round.carries_link(self, at: Int, to: Int) -> Bool {
+  @notes[at].repeats.any(other => @notes[other].answers.has(to) or @carries_link(other, to))
 }
 
 fn Round.carries(self, at: Int, owner: Int, point: Int) -> Bool {
