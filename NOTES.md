@@ -8,7 +8,7 @@
 
 ## Rules that must always hold
 1. A point is reported as dropped exactly when the other side had a next turn and didn't answer it there. The drop is charged to that side and that turn, and a later answer doesn't undo it.
-2. A grouped answer covers every note in its group, and no neighbor that was left out, even one that repeats the same point.
+2. A grouped answer covers every note in its group. It never answers the same point for a neighbor that it left out, unless it carries a link to that neighbor.
 3. A side's final speech may carry forward its earlier answers. A new response there is always flagged, and never covers anything.
 4. Nobody is blamed for a point after which they had no speech, or for ignoring a disallowed response.
 5. A reference to a missing or later point is always an error, and a flow with an error gets no report, so a broken link can't pass for a drop.
@@ -20,6 +20,7 @@
 - A side with only one speech can't respond at all, since that speech is its final one.
 - A point with no links is allowed in a final speech. Only responses are disallowed there.
 - A note that repeats a point and adds a disallowed response is listed twice: under Disallowed, and under the verdict on what it repeats.
+- Leaving a neighbor out only affects that note. If it's extended in a later speech, a repeat of the grouped answer covers the extension, as any old answer to that point does.
 - An answer is marked "(grouped)" if its own `>` links name more than one note.
 - Names of speeches, sides and groups are letters, digits and `_`, and ignore case. A mark that doesn't combine with its letter into one character is refused, so most Hindi and Thai words are. A group's name needs a letter, and its members are points and ranges, not other groups.
 - The order has exactly two sides. Notes' numbers may have gaps, but every number in a range has to exist.

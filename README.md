@@ -76,8 +76,9 @@ A note is one line: its codes, a colon, and any text. Lines can be in any order,
 
 ## How it's judged
 - **Drops.** A note is dropped unless the other side answers it in their next turn. Speeches in a row by one side, such as the 2NC and 1NR, are one turn. A later answer to a point that was left unanswered is shown, and the drop stands. An answer is a point too, and can be dropped.
-- **Repeats.** A repeat is the same point made again, and has to be answered again: by a link to it or to the same point in another speech, or by repeating an earlier answer. A link to its neighbor in the same speech doesn't count, even if both repeat one point. It carries forward the answers of the notes that it repeats. If it repeats several points, all of them need an answer.
+- **Repeats.** A repeat is the same point made again, and has to be answered again: by a link to it or to the same point in another speech, or by repeating an earlier answer. It carries forward the answers of the notes that it repeats. If it repeats several points, all of them need an answer.
 - **Repeating and answering at once.** A note with both `^` and `>` makes a point of its own, besides those that it repeats, so an old answer doesn't cover it. A link to the note or to a repeat of it does. It makes no such point in a final speech, or when the other side has only one speech left, since no new response would be allowed. So LD rounds and the policy 1AR have none.
+- **Neighbors.** If a note's `>` links name a note that makes some point, it doesn't answer that point for another note of the same speech that they leave out, by an old answer or by another link. The one exception is where it carries forward a link to that very note. This holds in final speeches too, and a later repeat carries only what the note did answer. A repeat with no `>` leaves nobody out.
 - **Final speeches.** In a side's last speech, a note answers only what it carries forward with `^`. Any other response is disallowed: it covers nothing, and is owed no answer. That includes a response to a point that was new in the speech just before ([NOTES.md](NOTES.md) has the question).
 - **Errors.** A link to a point that's missing, later, in the same speech or on the wrong side is an error, and so is one that's written after the colon. Errors go to standard error as `FILE:LINE: message`, and there's then no report.
 

@@ -78,29 +78,22 @@ fn judge_note(graph: Graph, lineages: [Lineage], given: Responses, at: Size) -> 
   }
 
   turn = graph.order.next_turn(note.speech) else return Finding { verdict: :last_word, disallowed }
-  missed = missed_points(graph, given, at, lineages[at].makes, turn)
-  answers = answers_to_any(graph, given, at, lineages[at].makes)
-  prove every reply: Size { answers.has(reply) == rules.replies_to(graph, reply, at) }
-  prove if missed.size > 0 { rules.makes(graph, at, missed[0]) and missed.has(missed[0]) }
-  timely = answers.filter(other => turn.has(graph.notes[other].speech))
-  late = answers_to_any(graph, given, at, Set.of(missed))
-    .filter(other => graph.notes[other].speech > turn.last)
-
-  // These steps keep the proof's search short.
-  prove missed.is_empty() == rules.is_covered_in(graph, turn, at)
-  prove every reply: Size {
-    timely.has(reply) == rules.replies_in(graph, turn, reply, at)
-  }
-
-  prove every reply: Size {
-    late.has(reply) == rules.replies_late(graph, turn, reply, at)
+  var timely = Set<Size>(), late = Set<Size>(), missed = List<Size>()
+  for point in lineages[at].makes {
+    answers = responses.answers_to(graph, lineages, given, at, point)
+    in_time = answers.filter(other => turn.has(graph.notes[other].speech))
+    timely.add_all(in_time)
+    if in_time.is_empty() {
+      missed.push(point)
+      late.add_all(answers.filter(other => graph.notes[other].speech > turn.last))
+    }
   }
 
   Finding {
     verdict: if missed.is_empty() { :covered } else { :dropped(turn) },
-    timely,
-    late,
-    missed,
+    timely: timely.keys().sorted(),
+    late: late.keys().sorted(),
+    missed: missed.sorted(),
     disallowed,
   }
 }
@@ -142,60 +135,10 @@ fn answers_all(
   }
 
   for point in lineages[note].makes {
-    if not responses.answers_to(graph, given, note, point).has(reply) { return false }
+    if not responses.answers_to(graph, lineages, given, note, point).has(reply) { return false }
   }
 
   true
-}
-
-// Lists the notes that answer any of a note's points, in speaking order.
-fn answers_to_any(graph: Graph, given: Responses, note: Size, points: Set<Size>) -> List<Size> {
-  proved require responses.is_true_to(graph, given)
-  proved require every point in points { rules.makes(graph, note, point) }
-  claim every reply: Size {
-    result.has(reply) == any point in points { rules.answers(graph, reply, note, point) }
-  }
-
-  var replies = Set<Size>()
-  for point in points {
-    invariant every reply: Size {
-      replies.has(reply) == any done in points {
-        not _rest.has(done) and rules.answers(graph, reply, note, done)
-      }
-    }
-
-    replies.extend(responses.answers_to(graph, given, note, point))
-  }
-
-  replies.keys().sorted()
-}
-
-fn missed_points(
-  graph: Graph,
-  given: Responses,
-  note: Size,
-  points: Set<Size>,
-  turn: Turn,
-) -> List<Size> {
-  proved require responses.is_true_to(graph, given)
-  proved require every point in points { rules.makes(graph, note, point) }
-  claim every point: Size {
-    result.has(point) == (points.has(point) and not rules.is_answered_in(graph, turn, note, point))
-  }
-
-  var missed = List<Size>()
-  for point in points {
-    if not has_answer_in(graph, given, note, point, turn) { missed.push(point) }
-  }
-
-  missed.sorted()
-}
-
-fn has_answer_in(graph: Graph, given: Responses, note: Size, point: Size, turn: Turn) -> Bool {
-  proved require responses.is_true_to(graph, given) and rules.makes(graph, note, point)
-  claim result == rules.is_answered_in(graph, turn, note, point)
-
-  responses.answers_to(graph, given, note, point).any(reply => turn.has(graph.notes[reply].speech))
 }
 
 // Was `turn` the first chance to answer a point, and a final speech, which allows no new response?

@@ -71,6 +71,34 @@ test "carrying an answer forward doesn't stretch it to a neighbor" {
   expect outcome(round, "2NR.1") == "dropped in 2AR, new to 2AC.2"
 }
 
+const three_extensions = "1AC.1; 1NC.1 >1AC.1; 2AC.1 ^1AC.1; 2AC.2 ^1AC.1; 2AC.3 ^1AC.1"
+
+test "neither an old answer nor another link reaches a neighbor that was left out" {
+  round = "{three_extensions}; 2NC.1 {each("^1NC.1", ">1AC.1")} >2AC.1-2"
+  expect outcome(round, each("2AC.1", "2AC.2")) == "covered, by 2NC.1"
+  expect outcome(round, "2AC.3") == "dropped in 1NR"
+}
+
+test "a repeat of a grouped answer carries only what that did answer" {
+  round = "{three_extensions}; 2NC.1 ^1NC.1 >2AC.1-2"
+  expect outcome("{round}; 1NR.1 ^2NC.1; 2NR.1 ^1NR.1", "2AC.3") == "dropped in 1NR"
+  expect outcome("{round}; 1NR.1 ^2NC.1 ^1NC.1", "2AC.3") == "covered, by 1NR.1"
+  expect outcome("{round}; 2NR.1 ^2NC.1 >2AC.3", "2NR.1") == "dropped in 2AR, new to 2AC.3"
+}
+
+test "a group still answers a neighbor if it carries a link to that very note" {
+  round = "{three_extensions}; 2NC.1 >2AC.3; 1NR.1 ^2NC.1 ^1NC.1 >2AC.1"
+  expect outcome(round, "2AC.3") == "covered, by 2NC.1, by 1NR.1"
+  expect outcome(round, "2AC.2") == "dropped in 1NR"
+}
+
+test "a neighbor is only passed over for the points that it shares" {
+  round = "1AC.1; 1AC.2; 1NC.1 >1AC.1-2; 2AC.1 ^1AC.1; 2AC.2 ^1AC.2; 2AC.3 ^1AC.1-2;"
+    + "2NC.1 ^1NC.1 >2AC.1"
+  expect outcome(round, "2AC.2") == "covered, by 2NC.1"
+  expect outcome(round, "2AC.3") == "dropped in 1NR, by 2NC.1"
+}
+
 test "a point that's left out is covered by an answer to its repeat in the same turn" {
   expect outcome("2NC.1; 1NR.1 ^2NC.1; 1AR.1 >1NR.1", "2NC.1") == "covered, by 1AR.1"
 }

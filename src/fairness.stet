@@ -316,9 +316,17 @@ pub proof fn no_note_has_two_verdicts(graph: Graph, note: Size, one: Heading, ot
     or ((one is :disallowed or other is :disallowed) and not graph.notes[note].repeats.is_empty())
 }
 
+// Do the answer's links leave the note out, and name a neighbor that shares a point with it?
+spec fn picks_a_neighbor(graph: Graph, answer: Int, note: Int) -> Bool {
+  any point: Size {
+    rules.makes(graph, note, point) and rules.passes_over(graph, answer, note, point)
+  }
+}
+
 // An answer from before a final speech still counts when it's carried forward, even into one. It's
 // not flagged as new, and it covers an extension of what it answered, if that's due in this turn.
-// If the extension invites a response that it doesn't get, only its own point is left unanswered.
+// Unless it links to the extension itself, there are two exceptions. It may not count if it or its
+// carrier picks a neighbor instead, and it leaves the extension's own point unanswered, if any.
 pub proof fn a_carried_answer_counts(
   graph: Graph,
   carrier: Size,
@@ -335,22 +343,28 @@ pub proof fn a_carried_answer_counts(
   require coverage.is_right(graph, carrier, of_carrier)
     and coverage.is_right(graph, extension, of_extension)
 
-  spec is_met =
-    not invites_a_response(graph, extension) or graph.notes[answer].answers.has(extension)
+  spec is_linked = graph.notes[answer].answers.has(extension)
+  spec counts = is_linked
+    or not (picks_a_neighbor(graph, answer, extension)
+      or picks_a_neighbor(graph, carrier, extension))
+  spec covers = is_linked or (counts and not invites_a_response(graph, extension))
   claim not of_carrier.disallowed.has(note)
-  claim if is_met { not of_carrier.disallowed.has(extension) }
-  claim if graph.order.next_turn(graph.notes[extension].speech) is some(turn)
+  claim if covers { not of_carrier.disallowed.has(extension) }
+  claim if counts
+      and graph.order.next_turn(graph.notes[extension].speech) is some(turn)
       and turn.first <= graph.notes[carrier].speech <= turn.last {
     of_extension.timely.has(carrier)
       and (every point in of_extension.missed { point == extension })
-      and if is_met { of_extension.verdict is :covered }
+      and if covers { of_extension.verdict is :covered }
   }
 
   every_note_makes_a_point(graph, note)
   prove not rules.is_final(graph, answer)
   prove rules.responds_to(graph, answer, note) and rules.responds_to(graph, carrier, note)
   prove every point: Size {
-    if rules.makes(graph, note, point) { rules.answers(graph, carrier, extension, point) }
+    if counts and rules.makes(graph, note, point) {
+      rules.answers(graph, carrier, extension, point)
+    }
   }
 }
 

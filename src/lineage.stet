@@ -6,16 +6,34 @@
 import ./graph { Graph, Note }
 import ./rules
 
+// A point, as it's made in one speech.
+pub data Mention { point: Size, speech: Size }
+
 pub data Lineage {
-  makes: Set<Size>,    // The points that the note makes.
-  targets: Set<Size>,  // The notes that it responds to, in its own right or by carrying forward.
+  makes: Set<Size>,     // The points that the note makes.
+  targets: Set<Size>,   // The notes that it responds to, in its own right or by carrying forward.
+  disputes: Set<Size>,  // The points that those notes make.
+  named: Set<Mention>,  // What's made by the notes that its own `>` links name, and where.
+}
+
+pub spec fn disputes(graph: Graph, note: Int, point: Int) -> Bool {
+  any target: Size {
+    rules.responds_to(graph, note, target) and rules.makes(graph, target, point)
+  }
 }
 
 // Does a lineage say just what the rules do about a note?
 spec fn is_true_to(graph: Graph, note: Int, lineage: Lineage) -> Bool {
-  (every point: Size { lineage.makes.has(point) == rules.makes(graph, note, point) })
-    and every target: Size {
+  0 <= note < graph.notes.size
+    and (every point: Size { lineage.makes.has(point) == rules.makes(graph, note, point) })
+    and (every target: Size {
       lineage.targets.has(target) == rules.responds_to(graph, note, target)
+    })
+    and (every point: Size { lineage.disputes.has(point) == disputes(graph, note, point) })
+    and every mention: Mention {
+      lineage.named.has(mention) == any target in graph.notes[note].answers {
+        graph.notes[target].speech == mention.speech and rules.makes(graph, target, mention.point)
+      }
     }
 }
 
@@ -42,15 +60,19 @@ fn trace_next(graph: Graph, earlier: [Lineage]) -> Lineage {
   note = graph.notes[earlier.size]
   var makes = made_by(earlier, note.repeats)
   if has_own_point(graph, earlier.size) { makes.add(earlier.size) }
-  carried = targets_of(earlier, note.repeats)
+  var targets = targets_of(earlier, note.repeats), disputed = disputed_by(earlier, note.repeats)
 
   // These steps keep the proof's search short.
   prove every point: Size { makes.has(point) == rules.makes(graph, earlier.size, point) }
   prove graph.order.is_final(note.speech) == rules.is_final(graph, earlier.size)
 
   // In a final speech, a note responds only to what it carries forward, whatever else it names.
-  targets = if graph.order.is_final(note.speech) { carried } else { carried.union(note.answers) }
-  Lineage { makes, targets }
+  if not graph.order.is_final(note.speech) {
+    targets.add_all(note.answers)
+    disputed.add_all(made_by(earlier, note.answers))
+  }
+
+  Lineage { makes, targets, disputes: disputed, named: mentions_in(graph, earlier, note.answers) }
 }
 
 fn has_own_point(graph: Graph, at: Size) -> Bool {
@@ -82,4 +104,30 @@ fn targets_of(lineages: [Lineage], notes: Set<Size>) -> Set<Size> {
   var targets = Set<Size>()
   for note in notes { targets.add_all(lineages[note].targets) }
   targets
+}
+
+fn disputed_by(lineages: [Lineage], notes: Set<Size>) -> Set<Size> {
+  claim every point: Size {
+    result.has(point) == any note in notes { lineages[note].disputes.has(point) }
+  }
+
+  var points = Set<Size>()
+  for note in notes { points.add_all(lineages[note].disputes) }
+  points
+}
+
+fn mentions_in(graph: Graph, lineages: [Lineage], notes: Set<Size>) -> Set<Mention> {
+  claim every mention: Mention {
+    result.has(mention) == any note in notes {
+      graph.notes[note].speech == mention.speech and lineages[note].makes.has(mention.point)
+    }
+  }
+
+  var mentions = Set<Mention>()
+  for note in notes {
+    speech = graph.notes[note].speech
+    for point in lineages[note].makes { mentions.add(Mention { point, speech }) }
+  }
+
+  mentions
 }

@@ -58,14 +58,34 @@ pub spec fn are_neighbors(graph: Graph, one: Int, other: Int) -> Bool {
     and graph.notes[one].speech == graph.notes[other].speech
 }
 
-// Does `reply` answer a point that the note makes? It has to respond to that note, or to one that
-// makes the same point in another speech.
+// Do the reply's own links leave the note out, and name a neighbor that makes the point?
+pub spec fn passes_over(graph: Graph, reply: Int, note: Int, point: Int) -> Bool {
+  0 <= reply < graph.notes.size
+    and (every named in graph.notes[reply].answers { named != note })
+    and any named in graph.notes[reply].answers {
+      are_neighbors(graph, named, note) and makes(graph, named, point)
+    }
+}
+
+// Does `reply` answer a point that the note makes? It does if it responds to that very note. Unless
+// it passes the note over, it may also link to the same point elsewhere, or repeat an answer to it.
 pub spec fn answers(graph: Graph, reply: Int, note: Int, point: Int) -> Bool {
-  makes(graph, note, point) and any target: Size {
-    responds_to(graph, reply, target)
-      and makes(graph, target, point)
-      and not are_neighbors(graph, target, note)
+  decreases reply
+  claim if result {
+    makes(graph, note, point) and any target: Size {
+      responds_to(graph, reply, target)
+        and makes(graph, target, point)
+        and not are_neighbors(graph, target, note)
+    }
   }
+
+  if not 0 <= reply < graph.notes.size or not makes(graph, note, point) { return false }
+  if responds_to(graph, reply, note) { return true }
+  if passes_over(graph, reply, note, point) { return false }
+
+  (not is_final(graph, reply)
+      and any named in graph.notes[reply].answers { makes(graph, named, point) })
+    or any other in graph.notes[reply].repeats { answers(graph, other, note, point) }
 }
 
 // Does a note in a final speech link to `target` for a point that it doesn't carry an answer to?
