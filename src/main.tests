@@ -370,6 +370,97 @@ test "a new point needs an answer of its own, even where the old one is answered
     """
 }
 
+test "a final speech may share out its old answers to one note" {
+  output = report_on("""
+    order: ld
+    1NC.1: Growth is high
+    1NC.2: The tax kills growth
+    1AR.1 >1NC.1: A recession is coming
+    1AR.2 >1NC.2: Green jobs grow
+    2NR.1 ^1NC.1-2: Extend the economy
+    2AR.1 ^1AR.1 >2NR.1: Extend the recession
+    2AR.2 ^1AR.2 >2NR.1: Extend green jobs
+    2AR.3 >2NR.1: Growth is bad anyway
+    """)
+  expect output == """
+    Order: 1AC 1NC 1AR 2NR 2AR
+    No notes, so taken as silent: 1AC
+
+    Dropped by aff: 0
+
+    Dropped by neg: 2
+      in 2NR
+        1AR.1  A recession is coming
+            first made after neg's last chance for a new response
+        1AR.2  Green jobs grow
+            first made after neg's last chance for a new response
+
+    Disallowed: 1
+      2AR.3  Growth is bad anyway
+          disallowed: new response to 2NR.1 in a final speech
+
+    Covered: 3
+      1NC.1  Growth is high
+          covered by 1AR.1
+      1NC.2  The tax kills growth
+          covered by 1AR.2
+      2NR.1  Extend the economy
+          repeats 1NC.1, 1NC.2
+          covered by 2AR.1, 2AR.2
+
+    No speech left to answer: 2
+      2AR.1  Extend the recession
+          repeats 1AR.1
+      2AR.2  Extend green jobs
+          repeats 1AR.2
+
+    """
+}
+
+test "a final speech is flagged if it carries answers to only some of a note's points" {
+  output = report_on("""
+    order: ld
+    1NC.1: Growth is high
+    1NC.2: The tax kills growth
+    1AR.1 >1NC.1: A recession is coming
+    2NR.1 ^1NC.1-2: Extend the economy
+    2AR.1 ^1AR.1 >2NR.1: A recession is coming, and green jobs grow
+    """)
+  expect output == """
+    Order: 1AC 1NC 1AR 2NR 2AR
+    No notes, so taken as silent: 1AC
+
+    Dropped by aff: 2
+      in 1AR
+        1NC.2  The tax kills growth
+      in 2AR
+        2NR.1  Extend the economy
+            repeats 1NC.1, 1NC.2
+            answered only in part by 2AR.1
+            left unanswered: 1NC.2
+
+    Dropped by neg: 1
+      in 2NR
+        1AR.1  A recession is coming
+            first made after neg's last chance for a new response
+
+    Disallowed: 1
+      2AR.1  A recession is coming, and green jobs grow
+          repeats 1AR.1
+          disallowed: new response to 2NR.1 in a final speech
+
+    Covered: 1
+      1NC.1  Growth is high
+          covered by 1AR.1
+
+    No speech left to answer: 1
+      2AR.1  A recession is coming, and green jobs grow
+          repeats 1AR.1
+          disallowed: new response to 2NR.1 in a final speech
+
+    """
+}
+
 test "a repeat that's answered in part shows what was left" {
   output = report_on("order: policy\n1AC.1:\n1AC.2:\n2AC.1 ^1AC.1,1AC.2: both\n1NR.1 >1AC.1:")
   expect output.contains("""
