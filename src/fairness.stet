@@ -388,6 +388,24 @@ pub proof fn a_last_minute_answer_is_flagged(
   every_note_makes_a_point(graph, note)
 }
 
+// The flags agree with the verdicts. If a final speech is the whole of its turn, a link from it to
+// a note that's due is let through exactly when that note is covered, with this answer's help.
+pub proof fn a_link_is_flagged_unless_it_helps_to_cover(
+  graph: Graph,
+  answer: Size,
+  note: Size,
+  of_answer: Finding,
+  of_note: Finding,
+) {
+  require rules.is_final(graph, answer) and graph.notes[answer].answers.has(note)
+  require not rules.is_disallowed(graph, note)
+  require graph.order.next_turn(graph.notes[note].speech) is some(turn)
+    and turn.first == graph.notes[answer].speech
+  require coverage.is_right(graph, answer, of_answer) and coverage.is_right(graph, note, of_note)
+  claim of_answer.disallowed.has(note)
+    != (of_note.verdict is :covered and of_note.timely.has(answer))
+}
+
 // Whatever a final speech answers, its side had named before that speech.
 pub proof fn every_answer_began_in_time(graph: Graph, note: Int, target: Size) {
   require rules.responds_to(graph, note, target)

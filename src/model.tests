@@ -227,8 +227,11 @@ fn Round.describe(self, at: Int) -> (List<Text>, List<Text>) {
   var headings = List<Text>(), remarks = List<Text>()
   if not note.repeats.is_empty() { remarks.push("repeats {@codes(note.repeats)}") }
 
-  fresh = note.answers.filter(other => {
-    @select(point => @says(other, point) and not @carries(at, other, point)).size > 0
+  speech_notes = @select(other => @notes[other].speech == note.speech)
+  fresh = note.answers.filter(target => {
+    points = @select(point => @says(target, point))
+    not points.any(point => @carries(at, target, point))
+      or not points.all(point => speech_notes.any(other => @meets(other, target, point)))
   })
 
   if @is_final(note.speech) and not fresh.is_empty() {
