@@ -2,7 +2,6 @@
 
 ## Open questions about the spec
 - **May a final speech answer a point that was first made just before it?** Many judges let the 2NR answer what was new in the 1AR. The spec says that a new response in a final speech is disallowed, and gives no exception, so it's flagged and the point counts as dropped. The report says, beside such a drop, that no new response was allowed.
-- **May a final speech share out its old answers to one note?** If 2NR.1 repeats two points, and two 2AR notes each carry an answer to one of them, 2NR.1 is covered. But either that also says `>2NR.1` is flagged, since that link claims both points. The alternative is to flag it only if the whole speech carries no answer to a point.
 - **Are two speeches in a row by one side one chance to answer, or two?** They're taken as one, since in policy debate the 2NC and the 1NR share out the 2AC's points between them.
 - **Is a "named group" a list of points that an answer names, or a group that has a name?** Both are accepted.
 

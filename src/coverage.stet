@@ -115,30 +115,35 @@ fn new_responses(graph: Graph, lineages: [Lineage], given: Responses, at: Size) 
       targets.has(target) == (not _rest.has(target) and rules.is_new_response(graph, at, target))
     }
 
-    if not answers_all(graph, lineages, given, at, linked) { targets.push(linked) }
+    if not is_carried(graph, lineages, given, at, linked) { targets.push(linked) }
   }
 
   targets.sorted()
 }
 
-fn answers_all(
+// Does `reply` answer one of a note's points, and its speech all of them?
+fn is_carried(
   graph: Graph,
   lineages: [Lineage],
   given: Responses,
   reply: Size,
   note: Size,
 ) -> Bool {
-  proved require note < graph.notes.size
+  proved require reply < graph.notes.size and note < graph.notes.size
   proved require lineage.are_true_to(graph, lineages) and responses.is_true_to(graph, given)
-  claim result == every point: Size {
-    if rules.makes(graph, note, point) { rules.answers(graph, reply, note, point) }
-  }
+  spec whole_speech = Turn { first: graph.notes[reply].speech, last: graph.notes[reply].speech }
+  claim result
+    == (rules.replies_to(graph, reply, note) and rules.is_covered_in(graph, whole_speech, note))
 
+  speech = graph.notes[reply].speech
+  var has_a_share = false
   for point in lineages[note].makes {
-    if not responses.answers_to(graph, lineages, given, note, point).has(reply) { return false }
+    answers = responses.answers_to(graph, lineages, given, note, point)
+    if not answers.any(other => graph.notes[other].speech == speech) { return false }
+    if answers.has(reply) { has_a_share = true }
   }
 
-  true
+  has_a_share
 }
 
 // Was `turn` the first chance to answer a point, and a final speech, which allows no new response?

@@ -156,6 +156,13 @@ test "an old answer can't smuggle in a response to another point" {
   expect outcome(round, "2NR.1") == "dropped in 2AR, new to 1AR.2"
 }
 
+test "only the final speech's own notes can share out the answers to a note" {
+  round = "1NC.1; 1NC.2; 2AC.1 >1NC.1; 1AR.1 >1NC.2; 2NR.1 ^1NC.1-2; 2AR.1 ^2AC.1 >2NR.1"
+  expect outcome(round, "2AR.1") == "last word, new to 2NR.1"
+  expect outcome("{round}; 2AR.2 >1NC.2", "2AR.1") == "last word, new to 2NR.1"
+  expect outcome("{round}; 2AR.2 ^1AR.1", "2AR.1") == "last word"
+}
+
 test "a second answer to a point is new, unless it repeats the first" {
   expect outcome("1AC.1; 1NC.1 >1AC.1; 2NR.1 >1AC.1", "2NR.1") == "disallowed, new to 1AC.1"
 }

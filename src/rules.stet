@@ -88,15 +88,6 @@ pub spec fn answers(graph: Graph, reply: Int, note: Int, point: Int) -> Bool {
     or any other in graph.notes[reply].repeats { answers(graph, other, note, point) }
 }
 
-// Does a note in a final speech link to `target` for a point that it doesn't carry an answer to?
-pub spec fn is_new_response(graph: Graph, note: Int, target: Int) -> Bool {
-  is_final(graph, note) and any other in graph.notes[note].answers {
-    other == target and any point: Size {
-      makes(graph, other, point) and not answers(graph, note, other, point)
-    }
-  }
-}
-
 // Does `reply` answer at least one of the points that the note makes?
 pub spec fn replies_to(graph: Graph, reply: Int, note: Int) -> Bool {
   any point: Size { answers(graph, reply, note, point) }
@@ -127,6 +118,16 @@ pub spec fn is_covered_in(graph: Graph, turn: Turn, note: Int) -> Bool {
   every point: Size {
     if makes(graph, note, point) { is_answered_in(graph, turn, note, point) }
   }
+}
+
+// A link in a final speech is a new response, unless its own note carries an answer to one of the
+// target's points, and the speech as a whole carries answers to all of them.
+pub spec fn is_new_response(graph: Graph, note: Int, target: Int) -> Bool {
+  if not is_final(graph, note) { return false }
+
+  speech = Turn { first: graph.notes[note].speech, last: graph.notes[note].speech }
+  (any other in graph.notes[note].answers { other == target })
+    and not (replies_to(graph, note, target) and is_covered_in(graph, speech, target))
 }
 
 // Is the note a new response in a final speech, and nothing else?
