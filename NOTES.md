@@ -1,10 +1,5 @@
 # Notes
 
-## Open questions about the spec
-- **May a final speech answer a point that was first made just before it?** Many judges let the 2NR answer what was new in the 1AR. The spec says that a new response in a final speech is disallowed, and gives no exception, so it's flagged and the point counts as dropped. The report says, beside such a drop, that no new response was allowed.
-- **Are two speeches in a row by one side one chance to answer, or two?** They're taken as one, since in policy debate the 2NC and the 1NR share out the 2AC's points between them.
-- **Is a "named group" a list of points that an answer names, or a group that has a name?** Both are accepted.
-
 ## Rules that must always hold
 1. A point is reported as dropped exactly when the other side had a next turn and didn't answer it there. The drop is charged to that side and that turn, and a later answer doesn't undo it.
 2. A grouped answer covers every note in its group. It never answers the same point for a neighbor that it left out, unless it carries a link to that neighbor.
@@ -15,6 +10,9 @@
 7. A note that makes a point of its own is never covered by merely repeating answers from before it.
 
 ## Other rules
+- A final speech may not answer a point that was new just before it. The point counts as dropped, and the report says that no new response was allowed.
+- Speeches in a row by one side are one turn, so the 2NC and the 1NR may share out the 2AC's points.
+- A group may be a list of points in a link, or have a name.
 - Every speech in the order is taken to have been given. One with no notes drops all that it had to answer, and the report names it at the top.
 - A side with only one speech can't respond at all, since that speech is its final one.
 - A point with no links is allowed in a final speech. Only responses are disallowed there.
