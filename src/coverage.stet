@@ -78,24 +78,77 @@ fn judge_note(graph: Graph, lineages: [Lineage], given: Responses, at: Size) -> 
   }
 
   turn = graph.order.next_turn(note.speech) else return Finding { verdict: :last_word, disallowed }
-  var timely = Set<Size>(), late = Set<Size>(), missed = List<Size>()
-  for point in lineages[at].makes {
+  var timely = Set<Size>(), late = Set<Size>(), missed = Set<Size>()
+  points = lineages[at].makes
+  for point in points {
+    invariant every reply: Size {
+      timely.has(reply) == any done in points {
+        not _rest.has(done)
+          and rules.answers(graph, reply, at, done)
+          and turn.has(graph.notes[reply].speech)
+      }
+    }
+
+    invariant every done: Size {
+      missed.has(done)
+        == (points.has(done)
+          and not _rest.has(done)
+          and not rules.is_answered_in(graph, turn, at, done))
+    }
+
+    invariant every reply: Size {
+      late.has(reply) == any done in points {
+        not _rest.has(done)
+          and rules.answers(graph, reply, at, done)
+          and graph.notes[reply].speech > turn.last
+          and not rules.is_answered_in(graph, turn, at, done)
+      }
+    }
+
     answers = responses.answers_to(graph, lineages, given, at, point)
     in_time = answers.filter(other => turn.has(graph.notes[other].speech))
+    prove if in_time.size > 0 { in_time.has(in_time.keys()[0]) }
+    prove every reply: Size {
+      in_time.has(reply)
+        == (rules.answers(graph, reply, at, point) and turn.has(graph.notes[reply].speech))
+    }
+
+    prove in_time.is_empty() != rules.is_answered_in(graph, turn, at, point)
     timely.add_all(in_time)
     if in_time.is_empty() {
-      missed.push(point)
+      missed.add(point)
       late.add_all(answers.filter(other => graph.notes[other].speech > turn.last))
     }
   }
 
+  // These steps keep the proof's search short.
+  prove every point: Size { points.has(point) == rules.makes(graph, at, point) }
+  prove if missed.size > 0 {
+    rules.makes(graph, at, missed.keys()[0]) and missed.has(missed.keys()[0])
+  }
+
+  prove missed.is_empty() == rules.is_covered_in(graph, turn, at)
+  prove every reply: Size {
+    timely.has(reply) == rules.replies_in(graph, turn, reply, at)
+  }
+
+  prove every reply: Size {
+    late.has(reply) == rules.replies_late(graph, turn, reply, at)
+  }
+
   Finding {
     verdict: if missed.is_empty() { :covered } else { :dropped(turn) },
-    timely: timely.keys().sorted(),
-    late: late.keys().sorted(),
-    missed: missed.sorted(),
+    timely: in_speaking_order(timely),
+    late: in_speaking_order(late),
+    missed: in_speaking_order(missed),
     disallowed,
   }
+}
+
+fn in_speaking_order(notes: Set<Size>) -> List<Size> {
+  claim every note: Size { result.has(note) == notes.has(note) }
+
+  notes.keys().sorted()
 }
 
 // Lists the notes to which the one at `at` gives a new response in a final speech.
@@ -137,12 +190,33 @@ fn is_carried(
 
   speech = graph.notes[reply].speech
   var has_a_share = false
-  for point in lineages[note].makes {
+  points = lineages[note].makes
+  for point in points {
+    invariant has_a_share == any done in points {
+      not _rest.has(done) and rules.answers(graph, reply, note, done)
+    }
+
+    invariant every done in points {
+      _rest.has(done) or rules.is_answered_in(graph, whole_speech, note, done)
+    }
+
+    prove rules.makes(graph, note, point)
     answers = responses.answers_to(graph, lineages, given, note, point)
+    prove if rules.is_covered_in(graph, whole_speech, note) {
+      rules.is_answered_in(graph, whole_speech, note, point)
+    }
+
+    prove every other: Size {
+      answers.has(other) == rules.answers(graph, other, note, point)
+    }
+
+    prove rules.is_answered_in(graph, whole_speech, note, point)
+      == any other in answers { graph.notes[other].speech == speech }
     if not answers.any(other => graph.notes[other].speech == speech) { return false }
     if answers.has(reply) { has_a_share = true }
   }
 
+  prove has_a_share == rules.replies_to(graph, reply, note)
   has_a_share
 }
 

@@ -66,6 +66,14 @@ pub proof fn a_repeated_answer_is_not_late(
   require note < graph.notes.size and coverage.is_right(graph, note, finding)
   require every source in graph.notes[repeat].repeats { finding.timely.has(source) }
   claim if finding.verdict is :dropped(_) { not finding.late.has(repeat) }
+
+  :dropped(turn) = finding.verdict else return
+  prove every source in graph.notes[repeat].repeats { rules.replies_in(graph, turn, source, note) }
+  prove every point: Size {
+    if rules.answers(graph, repeat, note, point) { rules.is_answered_in(graph, turn, note, point) }
+  } by {
+    a_repeat_adds_no_answer(graph, repeat, note, point)
+  }
 }
 
 // A covered note always has an answer to show for it.
@@ -151,6 +159,23 @@ pub proof fn old_answers_dont_cover_a_new_one(
   }
 
   claim finding.verdict == :dropped(turn) and finding.missed.has(note)
+
+  inviting_makes_a_point(graph, note)
+  prove rules.makes(graph, note, note)
+  prove every at, reply in graph.notes {
+    if reply.speech <= turn.last { not rules.answers(graph, at, note, note) }
+  } by {
+    rules.an_answer_has_a_target(graph, at, note, note)
+    prove every target: Size {
+      if rules.responds_to(graph, at, target) and rules.makes(graph, target, note) {
+        rules.are_neighbors(graph, target, note)
+      }
+    } by {
+      every_answer_began_in_time(graph, at, target)
+    }
+  }
+
+  prove not rules.is_answered_in(graph, turn, note, note)
 }
 
 // Does `answer` repeat nothing, and link only to other notes of the speech that `note` is in?
@@ -243,6 +268,16 @@ pub proof fn a_shared_point_left_out_is_dropped(
 
   claim finding.verdict is :disallowed
     or (finding.verdict == :dropped(turn) and finding.missed.has(point))
+
+  prove every at, answer in graph.notes {
+    if turn.first <= answer.speech <= turn.last { not rules.answers(graph, at, note, point) }
+  } by {
+    prove rules.passes_over(graph, at, note, point)
+    if rules.responds_to(graph, at, note) { every_answer_began_in_time(graph, at, note) }
+    prove not rules.responds_to(graph, at, note)
+  }
+
+  prove not rules.is_answered_in(graph, turn, note, point)
 }
 
 // A drop is listed under the side that gave every speech of the turn, and never under the side
@@ -362,9 +397,53 @@ pub proof fn a_carried_answer_counts(
   prove not rules.is_final(graph, answer)
   prove rules.responds_to(graph, answer, note) and rules.responds_to(graph, carrier, note)
   prove every point: Size {
+    if rules.makes(graph, note, point) {
+      rules.makes(graph, extension, point) and rules.answers(graph, carrier, note, point)
+    }
+  }
+
+  prove every point: Size {
     if counts and rules.makes(graph, note, point) {
       rules.answers(graph, carrier, extension, point)
     }
+  } by {
+    prove rules.answers(graph, answer, extension, point)
+    prove if is_linked {
+      rules.responds_to(graph, answer, extension) and rules.responds_to(graph, carrier, extension)
+    }
+  }
+
+  inviting_makes_a_point(graph, extension)
+  prove every point: Size {
+    if rules.makes(graph, extension, point) {
+      rules.makes(graph, note, point)
+        or (point == extension and invites_a_response(graph, extension))
+    }
+  }
+
+  prove every point: Size {
+    if covers and rules.makes(graph, extension, point) {
+      rules.answers(graph, carrier, extension, point)
+    }
+  } by {
+    prove if is_linked {
+      rules.responds_to(graph, answer, extension) and rules.responds_to(graph, carrier, extension)
+    }
+  }
+
+  prove rules.replies_to(graph, carrier, note)
+    and if counts { rules.replies_to(graph, carrier, extension) }
+
+  turn = graph.order.next_turn(graph.notes[extension].speech) else return
+  if not counts or not turn.first <= graph.notes[carrier].speech <= turn.last { return }
+
+  prove every point: Size {
+    if rules.makes(graph, note, point) { rules.is_answered_in(graph, turn, extension, point) }
+  }
+
+  prove coverage.lists_answers(graph, extension, turn, of_extension)
+  prove every point in of_extension.missed { point == extension } by {
+    prove of_extension.missed.has(point)
   }
 }
 
@@ -404,6 +483,46 @@ pub proof fn a_link_is_flagged_unless_it_helps_to_cover(
   require coverage.is_right(graph, answer, of_answer) and coverage.is_right(graph, note, of_note)
   claim of_answer.disallowed.has(note)
     != (of_note.verdict is :covered and of_note.timely.has(answer))
+
+  spec speech = Turn { first: graph.notes[answer].speech, last: graph.notes[answer].speech }
+  prove graph.order.next_turn(graph.notes[note].speech) == speech
+  prove of_answer.disallowed.has(note)
+    != (rules.replies_to(graph, answer, note) and rules.is_covered_in(graph, speech, note))
+}
+
+// A note with no `>` links, or in a final speech, answers only what a note that it repeats did.
+pub proof fn a_repeat_adds_no_answer(graph: Graph, reply: Size, note: Size, point: Size) {
+  require reply < graph.notes.size
+  require graph.notes[reply].answers.is_empty() or rules.is_final(graph, reply)
+  claim if rules.answers(graph, reply, note, point) {
+    any source in graph.notes[reply].repeats { rules.answers(graph, source, note, point) }
+  }
+}
+
+// A final speech rescues nothing: each point of a covered note was answered in a speech that
+// allowed new responses.
+pub proof fn a_final_speech_rescues_nothing(
+  graph: Graph,
+  note: Size,
+  point: Size,
+  finding: Finding,
+) {
+  require rules.makes(graph, note, point) and coverage.is_right(graph, note, finding)
+  claim if finding.verdict is :covered {
+    any earlier in 0..graph.notes.size {
+      not rules.is_final(graph, earlier) and rules.answers(graph, earlier, note, point)
+    }
+  }
+
+  prove every reply in 0..graph.notes.size {
+    if rules.answers(graph, reply, note, point) and rules.is_final(graph, reply) {
+      any earlier in graph.notes[reply].repeats {
+        not rules.is_final(graph, earlier) and rules.answers(graph, earlier, note, point)
+      }
+    }
+  } by {
+    a_repeat_adds_no_answer(graph, reply, note, point)
+  }
 }
 
 // Whatever a final speech answers, its side had named before that speech.
@@ -453,6 +572,12 @@ proof fn nobody_answers_until(graph: Graph, point: Size, speech: Int, note: Int)
   } by {
     nobody_answers_until(graph, point, speech, other)
   }
+}
+
+proof fn inviting_makes_a_point(graph: Graph, note: Size) {
+  require note < graph.notes.size
+  claim rules.has_own_point(graph, note)
+    == (graph.notes[note].repeats.is_empty() or invites_a_response(graph, note))
 }
 
 proof fn a_link_is_a_reply(graph: Graph, answer: Size, note: Size) {

@@ -17,6 +17,7 @@ pub data Lineage {
 }
 
 pub spec fn disputes(graph: Graph, note: Int, point: Int) -> Bool {
+  opaque
   any target: Size {
     rules.responds_to(graph, note, target) and rules.makes(graph, target, point)
   }
@@ -72,6 +73,14 @@ fn trace_next(graph: Graph, earlier: [Lineage]) -> Lineage {
     disputed.add_all(made_by(earlier, note.answers))
   }
 
+  prove every target: Size {
+    targets.has(target) == rules.responds_to(graph, earlier.size, target)
+  }
+
+  prove every point: Size { disputed.has(point) == disputes(graph, earlier.size, point) } by {
+    disputes_follow_the_links(graph, earlier.size, point)
+  }
+
   Lineage { makes, targets, disputes: disputed, named: mentions_in(graph, earlier, note.answers) }
 }
 
@@ -125,9 +134,47 @@ fn mentions_in(graph: Graph, lineages: [Lineage], notes: Set<Size>) -> Set<Menti
 
   var mentions = Set<Mention>()
   for note in notes {
+    invariant every mention: Mention {
+      mentions.has(mention) == any done in notes {
+        not _rest.has(done)
+          and graph.notes[done].speech == mention.speech
+          and lineages[done].makes.has(mention.point)
+      }
+    }
+
     speech = graph.notes[note].speech
-    for point in lineages[note].makes { mentions.add(Mention { point, speech }) }
+    points = lineages[note].makes
+    spec before = mentions
+    for point in points {
+      invariant every mention: Mention {
+        mentions.has(mention)
+          == (before.has(mention)
+            or (mention.speech == speech
+              and points.has(mention.point)
+              and not _rest.has(mention.point)))
+      }
+
+      mentions.add(Mention { point, speech })
+    }
   }
 
   mentions
+}
+
+proof fn disputes_follow_the_links(graph: Graph, note: Size, point: Size) {
+  require note < graph.notes.size
+  claim disputes(graph, note, point)
+    == ((not rules.is_final(graph, note)
+        and any target in graph.notes[note].answers { rules.makes(graph, target, point) })
+      or any other in graph.notes[note].repeats { disputes(graph, other, point) })
+
+  prove every target in graph.notes[note].answers {
+    rules.is_final(graph, note) or rules.responds_to(graph, note, target)
+  }
+
+  prove every other in graph.notes[note].repeats {
+    every target: Size {
+      if rules.responds_to(graph, other, target) { rules.responds_to(graph, note, target) }
+    }
+  }
 }

@@ -70,14 +70,10 @@ pub spec fn passes_over(graph: Graph, reply: Int, note: Int, point: Int) -> Bool
 // Does `reply` answer a point that the note makes? It does if it responds to that very note. Unless
 // it passes the note over, it may also link to the same point elsewhere, or repeat an answer to it.
 pub spec fn answers(graph: Graph, reply: Int, note: Int, point: Int) -> Bool {
+  opaque
+
   decreases reply
-  claim if result {
-    makes(graph, note, point) and any target: Size {
-      responds_to(graph, reply, target)
-        and makes(graph, target, point)
-        and not are_neighbors(graph, target, note)
-    }
-  }
+  claim if result { 0 <= reply < graph.notes.size and makes(graph, note, point) }
 
   if not 0 <= reply < graph.notes.size or not makes(graph, note, point) { return false }
   if responds_to(graph, reply, note) { return true }
@@ -145,4 +141,31 @@ pub spec fn had_no_way_to_answer(graph: Graph, turn: Turn, point: Int) -> Bool {
       speech == turn.first
         or graph.order.speeches[speech].side != graph.order.speeches[turn.first].side
     }
+}
+
+// Every answer goes back to a link to the point, which isn't to one of the note's neighbors.
+pub proof fn an_answer_has_a_target(graph: Graph, reply: Int, note: Int, point: Int) {
+  decreases reply
+  claim if answers(graph, reply, note, point) {
+    any target: Size {
+      responds_to(graph, reply, target)
+        and makes(graph, target, point)
+        and not are_neighbors(graph, target, note)
+    }
+  }
+
+  if not answers(graph, reply, note, point) or responds_to(graph, reply, note) { return }
+
+  prove not passes_over(graph, reply, note, point)
+  if graph.notes[reply].repeats.keys().first_where(other => answers(graph, other, note, point))
+      is some(source) {
+    an_answer_has_a_target(graph, source, note, point)
+    prove every target: Size {
+      if responds_to(graph, source, target) { responds_to(graph, reply, target) }
+    }
+  } else {
+    prove not is_final(graph, reply)
+      and any named in graph.notes[reply].answers { makes(graph, named, point) }
+    prove every named in graph.notes[reply].answers { responds_to(graph, reply, named) }
+  }
 }
