@@ -123,10 +123,6 @@ fn judge_note(graph: Graph, lineages: [Lineage], given: Responses, at: Size) -> 
 
   // These steps keep the proof's search short.
   prove every point: Size { points.has(point) == rules.makes(graph, at, point) }
-  prove if missed.size > 0 {
-    rules.makes(graph, at, missed.keys()[0]) and missed.has(missed.keys()[0])
-  }
-
   prove missed.is_empty() == rules.is_covered_in(graph, turn, at)
   prove every reply: Size {
     timely.has(reply) == rules.replies_in(graph, turn, reply, at)
@@ -200,18 +196,7 @@ fn is_carried(
       _rest.has(done) or rules.is_answered_in(graph, whole_speech, note, done)
     }
 
-    prove rules.makes(graph, note, point)
     answers = responses.answers_to(graph, lineages, given, note, point)
-    prove if rules.is_covered_in(graph, whole_speech, note) {
-      rules.is_answered_in(graph, whole_speech, note, point)
-    }
-
-    prove every other: Size {
-      answers.has(other) == rules.answers(graph, other, note, point)
-    }
-
-    prove rules.is_answered_in(graph, whole_speech, note, point)
-      == any other in answers { graph.notes[other].speech == speech }
     if not answers.any(other => graph.notes[other].speech == speech) { return false }
     if answers.has(reply) { has_a_share = true }
   }

@@ -68,7 +68,6 @@ pub proof fn a_repeated_answer_is_not_late(
   claim if finding.verdict is :dropped(_) { not finding.late.has(repeat) }
 
   :dropped(turn) = finding.verdict else return
-  prove every source in graph.notes[repeat].repeats { rules.replies_in(graph, turn, source, note) }
   prove every point: Size {
     if rules.answers(graph, repeat, note, point) { rules.is_answered_in(graph, turn, note, point) }
   } by {
@@ -107,7 +106,6 @@ pub proof fn a_point_left_out_is_dropped(graph: Graph, point: Size, turn: Turn, 
     nobody_answers_until(graph, point, turn.last, at)
   }
 
-  prove rules.makes(graph, point, point)
   prove if finding.timely.size > 0 { finding.timely.has(finding.timely[0]) }
 }
 
@@ -160,8 +158,6 @@ pub proof fn old_answers_dont_cover_a_new_one(
 
   claim finding.verdict == :dropped(turn) and finding.missed.has(note)
 
-  inviting_makes_a_point(graph, note)
-  prove rules.makes(graph, note, note)
   prove every at, reply in graph.notes {
     if reply.speech <= turn.last { not rules.answers(graph, at, note, note) }
   } by {
@@ -219,7 +215,6 @@ pub proof fn a_neighbor_left_out_is_dropped(
 
   nothing_is_covered_by_nobody(graph, note, finding)
   if finding.timely.first() is some(answer) and finding.verdict is :covered {
-    prove finding.timely.has(answer)
     an_answer_gets_no_credit_for_a_neighbor(graph, answer, note, finding)
   }
 }
@@ -436,10 +431,6 @@ pub proof fn a_carried_answer_counts(
 
   turn = graph.order.next_turn(graph.notes[extension].speech) else return
   if not counts or not turn.first <= graph.notes[carrier].speech <= turn.last { return }
-
-  prove every point: Size {
-    if rules.makes(graph, note, point) { rules.is_answered_in(graph, turn, extension, point) }
-  }
 
   prove coverage.lists_answers(graph, extension, turn, of_extension)
   prove every point in of_extension.missed { point == extension } by {

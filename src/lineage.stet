@@ -171,10 +171,4 @@ proof fn disputes_follow_the_links(graph: Graph, note: Size, point: Size) {
   prove every target in graph.notes[note].answers {
     rules.is_final(graph, note) or rules.responds_to(graph, note, target)
   }
-
-  prove every other in graph.notes[note].repeats {
-    every target: Size {
-      if rules.responds_to(graph, other, target) { rules.responds_to(graph, note, target) }
-    }
-  }
 }

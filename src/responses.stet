@@ -96,7 +96,6 @@ fn file(edit responses: Responses, points: Set<Size>, new: Response) {
   }
 
   for made in points {
-    invariant every point in 0..responses.size { are_in_order(responses[point]) }
     invariant every point in 0..responses.size {
       every response: Response {
         responses[point].has(response)

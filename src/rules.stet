@@ -156,16 +156,8 @@ pub proof fn an_answer_has_a_target(graph: Graph, reply: Int, note: Int, point: 
 
   if not answers(graph, reply, note, point) or responds_to(graph, reply, note) { return }
 
-  prove not passes_over(graph, reply, note, point)
   if graph.notes[reply].repeats.keys().first_where(other => answers(graph, other, note, point))
       is some(source) {
     an_answer_has_a_target(graph, source, note, point)
-    prove every target: Size {
-      if responds_to(graph, source, target) { responds_to(graph, reply, target) }
-    }
-  } else {
-    prove not is_final(graph, reply)
-      and any named in graph.notes[reply].answers { makes(graph, named, point) }
-    prove every named in graph.notes[reply].answers { responds_to(graph, reply, named) }
   }
 }
