@@ -1,5 +1,5 @@
 #!/bin/sh
-# Runs the built program, $PROGRAM, on a flow that's far larger than any real round's.
+# Runs the built program, $PROGRAM, on flows that are far larger than any real round's.
 set -eu
 
 # Each speech has 50,000 notes. The 1NC groups all of the 1AC but its last point, and after that
@@ -24,4 +24,30 @@ Dropped by neg: 2
 Disallowed: 0
 Covered: 199998
 No speech left to answer: 50000
+END
+
+# In policy, each 2AC and 2NC note makes a point of its own. The last 2NC note only repeats its old
+# answer, so neg drops the 2AC's point there, and again when the 1AR extends it.
+awk 'BEGIN {
+  n = 35000
+  print "order: policy"
+  for (i = 1; i <= n; i++) {
+    print "1AC." i ": point"
+    print "1NC." i " >1AC." i ": answer"
+    print "2AC." i " ^1AC." i " >1NC." i ": extension"
+    print "2NC." i " ^1NC." i (i < n ? " >2AC." i : "") ": extension"
+    print "1AR." i " ^2AC." i " >2NC." i ": extension"
+    print "2NR." i " ^2NC." i " >1AR." i ": extension"
+    print "2AR." i " ^1AR." i " >2NR." i ": extension"
+  }
+}' > round
+
+"$PROGRAM" round > out
+grep '^[A-Z].*: [0-9]*$' out > totals
+diff - totals <<END
+Dropped by aff: 0
+Dropped by neg: 2
+Disallowed: 1
+Covered: 209998
+No speech left to answer: 35000
 END
