@@ -18,6 +18,7 @@
 - A point with no links is allowed in a final speech. Only responses are disallowed there.
 - A note that repeats a point and adds a disallowed response is listed twice: under Disallowed, and under the verdict on what it repeats.
 - Leaving a neighbor out only affects that note. If it's extended in a later speech, a repeat of the grouped answer covers the extension, as any old answer to that point does.
+- A flagged link in a final speech still names its target, so that note isn't left out, and the answers that its note carries count for it.
 - An answer is marked "(grouped)" if its own `>` links name more than one note.
 - Names of speeches, sides and groups are letters, digits and `_`, and ignore case. A mark that doesn't combine with its letter into one character is refused, so most Hindi and Thai words are. A group's name needs a letter, and its members are points and ranges, not other groups.
 - The order has exactly two sides. Notes' numbers may have gaps, but every number in a range has to exist.

@@ -86,6 +86,12 @@ test "a repeat of a grouped answer carries only what that did answer" {
   expect outcome("{round}; 2NR.1 ^2NC.1 >2AC.3", "2NR.1") == "dropped in 2AR, new to 2AC.3"
 }
 
+test "a grouped answer that's carried forward covers a later extension of the neighbor" {
+  round = "{three_extensions}; 2NC.1 ^1NC.1 >2AC.1-2; 1AR.1 ^2AC.3; 2NR.1 ^2NC.1"
+  expect outcome(round, "2AC.3") == "dropped in 1NR"
+  expect outcome(round, "1AR.1") == "covered, by 2NR.1"
+}
+
 test "a group still answers a neighbor if it carries a link to that very note" {
   round = "{three_extensions}; 2NC.1 >2AC.3; 1NR.1 ^2NC.1 ^1NC.1 >2AC.1"
   expect outcome(round, "2AC.3") == "covered, by 2NC.1, by 1NR.1"

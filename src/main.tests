@@ -461,6 +461,23 @@ test "a final speech is flagged if it carries answers to only some of a note's p
     """
 }
 
+test "a note that a flagged link names isn't left out, so a carried answer counts for it" {
+  output = report_on("""
+    order: A1=a N1=n A2=a N2=n N3=n
+    A1.1:
+    A1.2:
+    N1.1 >A1.1:
+    A2.1 ^A1.1:
+    A2.2 ^A1.1-2:
+    N2.1 >A1.2:
+    N3.1 ^N1.1 >A2.1-2:
+    """)
+  expect output.contains("disallowed: new response to A2.2 in a final speech\n")
+  expect output.contains(
+    "  A2.2\n      repeats A1.1, A1.2\n      covered by N2.1, N3.1 (grouped)\n"
+  )
+}
+
 test "a repeat that's answered in part shows what was left" {
   output = report_on("order: policy\n1AC.1:\n1AC.2:\n2AC.1 ^1AC.1,1AC.2: both\n1NR.1 >1AC.1:")
   expect output.contains("""
