@@ -84,7 +84,7 @@ A note is one line: its codes, a colon, and any text. Lines can be in any order,
 
 It exits with 0 after a report, 1 for errors in the flow, 2 for a wrong option or an unreadable file, 3 if the report couldn't be written, and 141 if its reader went away, as after `| head`.
 
-Time and memory grow in step with the number of notes, unless thousands of them share points. If 4,000 notes each repeat the same 4,000 points, it takes 1 s and 630 MB, and one point that's extended through 2,000 speeches takes 12 s.
+Time and memory grow in step with the number of notes, unless thousands of them share points. If 4,000 notes each repeat the same 4,000 points, it takes about 4 s and 1.1 GB. If two sides go on extending and answering one argument, each speech adds a point to it, so 500 speeches take 1 s and 2,000 take two or three minutes.
 
 ## What's checked
 The proofs begin with the notes, groups and order as they were read from the file. They end with the report's outline: its headings, the notes under each, and the notes that each remark names. They cover every flow on which the program finishes.
@@ -96,10 +96,13 @@ The proofs begin with the notes, groups and order as they were read from the fil
 **Proved of the verdicts** (src/rules.stet has the terms, and src/fairness.stet what must never happen):
 - Unless a note is disallowed itself, it's dropped exactly when the other side's next turn leaves one of its points unanswered.
 - A note that's linked to as an answer from that turn, alone or in a group and outside a final speech, is covered by that very answer, unless it's disallowed itself.
-- A new point with no such link is dropped in that turn, whatever is said to its neighbors or in later speeches. This leaves out a point that's disallowed, and one that's repeated before that turn, since answering the repeat covers it.
+- A note that repeats nothing and has no such link is dropped in that turn, whatever is said to its neighbors or in later speeches. This leaves out one that's disallowed, and one that's repeated before that turn, since answering the repeat covers it.
+- A note that answers something, outside a final speech and while the other side has two speeches left, is dropped if the next turn only repeats old answers or links to other notes from its speech or before.
 - A note that repeats nothing, and links only to a note's neighbors in its speech, never counts as an answer to it, whatever they repeat. If the whole turn is like that, the note is dropped, unless it's disallowed.
-- Exactly the new responses in final speeches are flagged. A note there that carries nothing forward has every link flagged, and counts as an answer to nothing. Whatever a final speech does respond to, its side had already named in an earlier speech.
-- An answer that's carried forward, even into a final speech, isn't flagged for the note that it answered or for a repeat of just that note. It covers such a repeat if it comes in the next turn.
+- An answer gets no credit for a note that it leaves out, if it names a neighbor that makes all of that note's points, unless it carries a link to that note. If every note of the next turn leaves a note out, and names a neighbor that shares a given point with it, that point is left unanswered and the note is dropped, unless it's disallowed.
+- A note with no `>` links, or in a final speech, answers only what a note that it repeats did. So each point of a covered note was answered outside a final speech, and repeating timely answers never makes a late one.
+- Exactly the new responses in final speeches are flagged. Where a final speech is a whole turn, its link to a note that's due and not disallowed is let through exactly when that note is covered with this answer's help. A note in a final speech that carries nothing forward has every link flagged, and counts as an answer to nothing. Whatever a final speech does respond to, its side had already named in an earlier speech.
+- An answer that's carried forward, even into a final speech, isn't flagged for the note that it answered. Nor is it flagged for a repeat of just that note, and it covers that repeat if it comes in the next turn. Unless the answer links to the repeat itself, that leaves out two cases. The repeat may have a point of its own, and then no other point is left unanswered. Or the answer or its carrier may leave the repeat out for a neighbor that shares a point with it.
 
 **Proved of the outline** (src/outline.stet):
 - Every note is listed once under its verdict. The only second listing is under Disallowed, for a repeat that adds a new response.
@@ -112,4 +115,4 @@ The proofs begin with the notes, groups and order as they were read from the fil
 - Turning the outline into text and printing it. That includes the counts, the "in 1NC" lines, the "(grouped)" mark, and the order of the headings and of the remarks and their codes.
 - That shuffling the file's lines changes nothing, and that no input crashes the program. Some positions in lists are checked at run time, where a bug would stop it with exit code 101.
 
-Whole reports and errors are compared with a separate, plain model on generated rounds, which are shuffled and use the notation's different forms. A script runs a flow of 250,000 notes.
+Whole reports and errors are compared with a separate, plain model on generated rounds, which are shuffled and use the notation's different forms. A script runs an LD flow and a policy flow, each of about 250,000 notes.
