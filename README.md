@@ -79,7 +79,7 @@ A note is one line: its codes, a colon, and any text. Lines can be in any order,
 - **Repeats.** A repeat is the same point made again, and has to be answered again: by a link to it or to the same point in another speech, or by repeating an earlier answer. It carries forward the answers of the notes that it repeats. If it repeats several points, all of them need an answer.
 - **Repeating and answering at once.** A note with both `^` and `>` makes a point of its own, besides those that it repeats, so an old answer doesn't cover it. A link to the note or to a repeat of it does. It makes no such point in a final speech, or when the other side has only one speech left, since no new response would be allowed. So LD rounds and the policy 1AR have none.
 - **Neighbors.** If a note's `>` links name a note that makes some point, it doesn't answer that point for another note of the same speech that they leave out, by an old answer or by another link. The one exception is where it carries forward a link to that very note. This holds in final speeches too, and a later repeat carries only what the note did answer. A repeat with no `>` leaves nobody out.
-- **Final speeches.** In a side's last speech, a note answers only what it carries forward with `^`. A `>` link there is allowed if its own note carries an answer to at least one of the target's points, and the speech as a whole carries answers to all of them. Any other response is disallowed: it covers nothing, and is owed no answer. That includes a response to a point that was new in the speech just before.
+- **Final speeches.** In a side's last speech, a note answers only what it carries forward with `^`. A `>` link there is allowed if its own note carries an answer to at least one of the target's points, and its turn as a whole answers all of them. Any other response is disallowed: it covers nothing, and is owed no answer. That includes a response to a point that was new in the speech just before.
 - **Errors.** A link to a point that's missing, later, in the same speech or on the wrong side is an error, and so is one that's written after the colon. Errors go to standard error as `FILE:LINE: message`, and there's then no report.
 
 It exits with 0 after a report, 1 for errors in the flow, 2 for a wrong option or an unreadable file, 3 if the report couldn't be written, and 141 if its reader went away, as after `| head`.

@@ -158,33 +158,32 @@ fn new_responses(graph: Graph, lineages: [Lineage], given: Responses, at: Size) 
   note = graph.notes[at]
   if not graph.order.is_final(note.speech) { return [] }
 
+  turn = graph.order.turn_of(note.speech)
   var targets = List<Size>()
   for linked in note.answers {
     invariant every target: Size {
       targets.has(target) == (not _rest.has(target) and rules.is_new_response(graph, at, target))
     }
 
-    if not is_carried(graph, lineages, given, at, linked) { targets.push(linked) }
+    if not is_carried(graph, lineages, given, turn, at, linked) { targets.push(linked) }
   }
 
   targets.sorted()
 }
 
-// Does `reply` answer one of a note's points, and its speech all of them?
+// Does `reply` answer one of a note's points, and `turn` all of them?
 fn is_carried(
   graph: Graph,
   lineages: [Lineage],
   given: Responses,
+  turn: Turn,
   reply: Size,
   note: Size,
 ) -> Bool {
   proved require reply < graph.notes.size and note < graph.notes.size
   proved require lineage.are_true_to(graph, lineages) and responses.is_true_to(graph, given)
-  spec whole_speech = Turn { first: graph.notes[reply].speech, last: graph.notes[reply].speech }
-  claim result
-    == (rules.replies_to(graph, reply, note) and rules.is_covered_in(graph, whole_speech, note))
+  claim result == (rules.replies_to(graph, reply, note) and rules.is_covered_in(graph, turn, note))
 
-  speech = graph.notes[reply].speech
   var has_a_share = false
   points = lineages[note].makes
   for point in points {
@@ -193,11 +192,11 @@ fn is_carried(
     }
 
     invariant every done in points {
-      _rest.has(done) or rules.is_answered_in(graph, whole_speech, note, done)
+      _rest.has(done) or rules.is_answered_in(graph, turn, note, done)
     }
 
     answers = responses.answers_to(graph, lineages, given, note, point)
-    if not answers.any(other => graph.notes[other].speech == speech) { return false }
+    if not answers.any(other => turn.has(graph.notes[other].speech)) { return false }
     if answers.has(reply) { has_a_share = true }
   }
 

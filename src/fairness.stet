@@ -458,8 +458,8 @@ pub proof fn a_last_minute_answer_is_flagged(
   every_note_makes_a_point(graph, note)
 }
 
-// The flags agree with the verdicts. If a final speech is the whole of its turn, a link from it to
-// a note that's due is let through exactly when that note is covered, with this answer's help.
+// The flags agree with the verdicts. A link from a final speech to a note that's due in its turn is
+// let through exactly when that note is covered, with this answer's help.
 pub proof fn a_link_is_flagged_unless_it_helps_to_cover(
   graph: Graph,
   answer: Size,
@@ -470,15 +470,15 @@ pub proof fn a_link_is_flagged_unless_it_helps_to_cover(
   require rules.is_final(graph, answer) and graph.notes[answer].answers.has(note)
   require not rules.is_disallowed(graph, note)
   require graph.order.next_turn(graph.notes[note].speech) is some(turn)
-    and turn.first == graph.notes[answer].speech
+    and turn.first <= graph.notes[answer].speech <= turn.last
   require coverage.is_right(graph, answer, of_answer) and coverage.is_right(graph, note, of_note)
   claim of_answer.disallowed.has(note)
     != (of_note.verdict is :covered and of_note.timely.has(answer))
 
-  spec speech = Turn { first: graph.notes[answer].speech, last: graph.notes[answer].speech }
-  prove graph.order.next_turn(graph.notes[note].speech) == speech
+  spec whole = graph.order.turn_of(graph.notes[answer].speech)
+  prove graph.order.next_turn(graph.notes[note].speech) == whole
   prove of_answer.disallowed.has(note)
-    != (rules.replies_to(graph, answer, note) and rules.is_covered_in(graph, speech, note))
+    != (rules.replies_to(graph, answer, note) and rules.is_covered_in(graph, whole, note))
 }
 
 // A note with no `>` links, or in a final speech, answers only what a note that it repeats did.

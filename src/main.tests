@@ -461,7 +461,53 @@ test "a final speech is flagged if it carries answers to only some of a note's p
     """
 }
 
-test "a note that a flagged link names isn't left out, so a carried answer counts for it" {
+test "a final speech may share out the answers to a note with the speech before it in its turn" {
+  output = report_on("""
+    order: PM=gov LO=opp MG=gov MO=opp LOR=opp PMR=gov
+    PM.1: Buses cut traffic
+    PM.2: Buses help the poor
+    LO.1 >PM.1: Drivers won't switch
+    MG.1 ^PM.1: Extend traffic
+    MG.2 ^PM.1-2: Extend the whole case
+    MO.1 >PM.2: Fares are already low
+    LOR.1 ^LO.1 >MG.1-2: Drivers still won't switch
+    """)
+  expect output == """
+    Order: PM LO MG MO LOR PMR
+    No notes, so taken as silent: PMR
+
+    Dropped by gov: 3
+      in MG
+        LO.1  Drivers won't switch
+      in PMR
+        MO.1  Fares are already low
+            first made after gov's last chance for a new response
+        LOR.1  Drivers still won't switch
+            repeats LO.1
+
+    Dropped by opp: 1
+      in LO
+        PM.2  Buses help the poor
+            answered later by MO.1
+
+    Disallowed: 0
+
+    Covered: 3
+      PM.1  Buses cut traffic
+          covered by LO.1
+      MG.1  Extend traffic
+          repeats PM.1
+          covered by LOR.1 (grouped)
+      MG.2  Extend the whole case
+          repeats PM.1, PM.2
+          covered by MO.1, LOR.1 (grouped)
+
+    No speech left to answer: 0
+
+    """
+}
+
+test "a link that helps to cover a note isn't flagged" {
   output = report_on("""
     order: A1=a N1=n A2=a N2=n N3=n
     A1.1:
@@ -472,10 +518,30 @@ test "a note that a flagged link names isn't left out, so a carried answer count
     N2.1 >A1.2:
     N3.1 ^N1.1 >A2.1-2:
     """)
-  expect output.contains("disallowed: new response to A2.2 in a final speech\n")
+  expect output.contains("Disallowed: 0\n")
   expect output.contains(
     "  A2.2\n      repeats A1.1, A1.2\n      covered by N2.1, N3.1 (grouped)\n"
   )
+}
+
+test "a note that a flagged link names isn't left out, so a carried answer counts in part" {
+  output = report_on("""
+    order: A1=a N1=n A2=a N2=n N3=n
+    A1.1:
+    A1.2:
+    N1.1 >A1.1:
+    A2.1 ^A1.1:
+    A2.2 ^A1.1-2:
+    N3.1 ^N1.1 >A2.1-2:
+    """)
+  expect output.contains("disallowed: new response to A2.2 in a final speech\n")
+  expect output.contains("answered only in part by N3.1\n        left unanswered: A1.2\n")
+}
+
+test "a final link is flagged if only the rest of its turn answers the target, or an earlier turn" {
+  start = "order: A1=a N1=n A2=a N2=n N3=n\nA1.1:\nA1.2:\nN1.1 >A1.1:\nA2.1 ^A1.1-2:"
+  notes = each("N2.1 >A2.1:\nN3.1 >A2.1:", "N1.2 >A1.2:\nN3.1 ^N1.1 >A2.1:")
+  expect report_on("{start}\n{notes}").contains("new response to A2.1 in a final speech\n")
 }
 
 test "a repeat that's answered in part shows what was left" {

@@ -182,6 +182,11 @@ fn Round.select(self, is_wanted: fn(Int) -> Bool) -> List<Int> {
 
 fn Round.is_final(self, speech: Int) -> Bool { not @sides[speech + 1..].has(@sides[speech]) }
 
+// How many times the side has changed by this speech.
+fn Round.turn_number(self, speech: Int) -> Int {
+  List.filled_by(speech, before => @sides[before] != @sides[before + 1]).count(changed => changed)
+}
+
 // The speeches that come after exactly one change of side.
 fn Round.chance(self, at: Int) -> List<Int> {
   var changes = 0, speeches = List<Int>()
@@ -227,11 +232,11 @@ fn Round.describe(self, at: Int) -> (List<Text>, List<Text>) {
   var headings = List<Text>(), remarks = List<Text>()
   if not note.repeats.is_empty() { remarks.push("repeats {@codes(note.repeats)}") }
 
-  speech_notes = @select(other => @notes[other].speech == note.speech)
+  turn_notes = @select(other => @turn_number(@notes[other].speech) == @turn_number(note.speech))
   fresh = note.answers.filter(target => {
     points = @select(point => @says(target, point))
     not points.any(point => @carries(at, target, point))
-      or not points.all(point => speech_notes.any(other => @meets(other, target, point)))
+      or not points.all(point => turn_notes.any(other => @meets(other, target, point)))
   })
 
   if @is_final(note.speech) and not fresh.is_empty() {

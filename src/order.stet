@@ -97,6 +97,20 @@ pub fn Order.is_final(self, speech: Int) -> Bool {
   true
 }
 
+// Returns the whole of the turn that a speech is in.
+pub fn Order.turn_of(self, speech: Int) -> Turn {
+  require 0 <= speech < @speeches.size
+  claim 0 <= result.first <= speech <= result.last < @speeches.size
+    and (every inside in result.first..=result.last { @side(inside) == @side(speech) })
+    and (result.first == 0 or @side(result.first - 1) != @side(speech))
+    and (result.last + 1 == @speeches.size or @side(result.last + 1) != @side(speech))
+
+  var first = speech, last = speech
+  while first > 0 and @side(first - 1) == @side(speech) { first -= 1 }
+  while last + 1 < @speeches.size and @side(last + 1) == @side(speech) { last += 1 }
+  Turn { first, last }
+}
+
 // Returns the other side's next chance to answer a speech, or none if it doesn't speak again.
 pub fn Order.next_turn(self, speech: Int) -> Turn? {
   require 0 <= speech < @speeches.size

@@ -4,6 +4,8 @@ test "the two speeches of the negative block are one turn" {
   expect policy.next_turn(2) == Turn { first: 3, last: 4 }
   expect policy.next_turn(each(3, 4)) == Turn { first: 5, last: 5 }
   expect policy.next_turn(7) is none
+  expect policy.turn_of(each(3, 4)) == Turn { first: 3, last: 4 }
+  expect policy.turn_of(7) == Turn { first: 7, last: 7 }
 }
 
 test "a side that closes with two speeches is answered in neither" {

@@ -117,13 +117,13 @@ pub spec fn is_covered_in(graph: Graph, turn: Turn, note: Int) -> Bool {
 }
 
 // A link in a final speech is a new response, unless its own note carries an answer to one of the
-// target's points, and the speech as a whole carries answers to all of them.
+// target's points, and its turn as a whole answers all of them.
 pub spec fn is_new_response(graph: Graph, note: Int, target: Int) -> Bool {
   if not is_final(graph, note) { return false }
 
-  speech = Turn { first: graph.notes[note].speech, last: graph.notes[note].speech }
+  turn = graph.order.turn_of(graph.notes[note].speech)
   (any other in graph.notes[note].answers { other == target })
-    and not (replies_to(graph, note, target) and is_covered_in(graph, speech, target))
+    and not (replies_to(graph, note, target) and is_covered_in(graph, turn, target))
 }
 
 // Is the note a new response in a final speech, and nothing else?
