@@ -73,9 +73,7 @@ fn judge_note(graph: Graph, lineages: [Lineage], given: Responses, at: Size) -> 
 
   note = graph.notes[at]
   disallowed = new_responses(graph, lineages, given, at)
-  if note.repeats.is_empty() and not note.answers.is_empty() and graph.order.is_final(note.speech) {
-    return Finding { verdict: :disallowed, disallowed }
-  }
+  if is_disallowed(graph, at) { return Finding { verdict: :disallowed, disallowed } }
 
   turn = graph.order.next_turn(note.speech) else return Finding { verdict: :last_word, disallowed }
   var timely = Set<Size>(), late = Set<Size>(), missed = Set<Size>()
@@ -139,6 +137,15 @@ fn judge_note(graph: Graph, lineages: [Lineage], given: Responses, at: Size) -> 
     missed: in_speaking_order(missed),
     disallowed,
   }
+}
+
+// Is the note a new response in a final speech, and nothing else?
+pub fn is_disallowed(graph: Graph, at: Size) -> Bool {
+  proved require at < graph.notes.size
+  claim result == rules.is_disallowed(graph, at)
+
+  note = graph.notes[at]
+  note.repeats.is_empty() and not note.answers.is_empty() and graph.order.is_final(note.speech)
 }
 
 fn in_speaking_order(notes: Set<Size>) -> List<Size> {

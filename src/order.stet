@@ -111,6 +111,17 @@ pub fn Order.turn_of(self, speech: Int) -> Turn {
   Turn { first, last }
 }
 
+// Returns the turn of each speech, for a caller that needs many of them.
+pub fn Order.turns(self) -> List<Turn> {
+  var turns = List<Turn>()
+  while turns.size < @speeches.size {
+    turn = @turn_of(turns.size)
+    turns.grow_to(turn.last + 1, turn)
+  }
+
+  turns
+}
+
 // Returns the other side's next chance to answer a speech, or none if it doesn't speak again.
 pub fn Order.next_turn(self, speech: Int) -> Turn? {
   require 0 <= speech < @speeches.size

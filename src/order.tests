@@ -6,6 +6,7 @@ test "the two speeches of the negative block are one turn" {
   expect policy.next_turn(7) is none
   expect policy.turn_of(each(3, 4)) == Turn { first: 3, last: 4 }
   expect policy.turn_of(7) == Turn { first: 7, last: 7 }
+  expect policy.turns().map(turn => turn.first) == [0, 1, 2, 3, 3, 5, 6, 7]
 }
 
 test "a side that closes with two speeches is answered in neither" {
