@@ -1,4 +1,4 @@
-// Follows each point through the round, to find the turns that dropped it.
+// Follows each point through the round, to find where it was dropped and where it was let go.
 //
 // The report asks whether a point was answered for one note. Here it's enough that it was answered
 // for any, and a note does that whenever it disputes the point, even if it leaves out a neighbor.
@@ -14,6 +14,7 @@ pub data History {
   extended_by: List<Size>,       // The other notes that make it.
   answered_earlier: List<Size>,  // The notes that answer it before its first drop.
   answered_later: List<Size>,    // The notes that answer it after that.
+  let_go_in: Turn?,              // A whole turn or just a final speech, or none if it was kept.
 }
 
 // The notes that make one point, and those that answer it, in speaking order.
@@ -53,6 +54,7 @@ fn follow(graph: Graph, turns: [Turn], point: Size, exchange: Exchange) -> Histo
     extended_by: exchange.makers.filter(note => note != point),
     answered_earlier: exchange.replies.filter(note => graph.notes[note].speech < first.first),
     answered_later: exchange.replies.filter(note => graph.notes[note].speech > first.last),
+    let_go_in: first_gap(graph, turns, point, exchange.makers, made_in),
   }
 }
 
@@ -76,4 +78,19 @@ fn drops(turns: [Turn], made_in: [Turn], answered_in: [Turn]) -> List<Turn> {
   }
 
   found
+}
+
+// Returns the first turn of the point's own side that lacks it, or else its final speech if that
+// does.
+fn first_gap(graph: Graph, turns: [Turn], point: Size, makers: [Size], made_in: [Turn]) -> Turn? {
+  made = Set.of(made_in)
+  var turn = turns[graph.notes[point].speech]
+  while turns.get(turn.last + 1) is some(theirs) and turns.get(theirs.last + 1) is some(next) {
+    if not made.has(next) { return next }
+    turn = next
+  }
+
+  if makers.any(note => graph.notes[note].speech == turn.last) { return none }
+
+  Turn { first: turn.last, last: turn.last }
 }

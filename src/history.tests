@@ -53,3 +53,28 @@ test "a note with a disallowed response still extends and answers what it carrie
   expect outcome(round, "1AC.1") == "dropped in 1NC, extended 1AR.1, later 2NC.1, later 2NR.1"
   expect outcome(round, "1AC.2") == "dropped in 1NC 2NR, extended 1AR.1"
 }
+
+// Says where the first note's point was let go. It's dropped, since the other side is silent.
+fn ending(order: Str, codes: Str) -> Text {
+  round = graph.link(notation.parse("order: {order}\n{codes.replace(";", ":\n")}:"))
+  turn = of_dropped_points(round)[0].let_go_in else return "kept"
+  round.order.speeches[turn.first..turn.last + 1].map(speech => speech.name).join("/")
+}
+
+test "a point is kept if each later turn of its side makes it" {
+  block = each("2NC.1", "1NR.1")
+  expect ending("policy", "1NC.1; {block} ^1NC.1; 2NR.1 ^{each("1NC.1", block)}") == "kept"
+  expect ending("policy", "2NR.1") == "kept"
+}
+
+test "a point is let go in the first turn that lacks it, even if it's brought back" {
+  expect ending("policy", each("1NC.1", "1NC.1; 2NR.1 ^1NC.1")) == "2NC/1NR"
+  expect ending("policy", "1AC.1; 2AC.1 ^1AC.1; 2AR.1 ^2AC.1") == "1AR"
+}
+
+test "a side that closes with two speeches has to make the point in the last" {
+  order = "PM=gov LO=opp MG=gov MO=opp LOR=opp PMR=gov"
+  expect ending(order, "LO.1") == "MO/LOR"
+  expect ending(order, each("LO.1; MO.1 ^LO.1", "MO.1")) == "LOR"
+  expect ending(order, each("LO.1; LOR.1 ^LO.1", "LOR.1")) == "kept"
+}
