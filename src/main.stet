@@ -1,9 +1,10 @@
-// debateflow [FILE]
+// debateflow [--ballot] [FILE]
 //
 // Reads a flow, links its notes into a graph, and reports what each side dropped.
 import cli
 import io
 import printf
+import ./ballot
 import ./graph
 import ./mistakes { Mistakes }
 import ./notation
@@ -20,7 +21,10 @@ import ./report
 //   2AC.1 ^1AC.1: text          repeats 1AC.1
 //   1NC.2 >1AC.2-4,1AC.6: text  answers several points at once
 //   group econ: 1AC.2-4         names a group, for >econ or ^econ
-data Options { file: cli.FileOrDash? }
+data Options {
+  file: cli.FileOrDash?,
+  ballot: Bool,  // print a ballot of the drops that decide the round, in place of the report
+}
 
 Options is cli.Cli { file as "FILE" }
 
@@ -28,7 +32,7 @@ const exit_bad_flow: u8 = 1
 const exit_unreadable: u8 = 2
 const exit_output_lost: u8 = 3
 
-fn report_on(input: [u8]) -> Text {
+fn report_on(input: [u8], as_ballot: Bool = false) -> Text {
   // The claims on `link` and `render` carry over, since nothing comes between the steps.
   claim before graph.link(flow) {
     last notation.parse returned parsed and identical(parsed, flow)
@@ -38,8 +42,16 @@ fn report_on(input: [u8]) -> Text {
     last graph.link returned linked and identical(linked, shown)
   }
 
-  claim if succeeds {
+  claim before report.render_ballot(shown, _) {
+    last graph.link returned linked and identical(linked, shown)
+  }
+
+  claim if succeeds and not as_ballot {
     any report.render(_, _) returned text { text == result }
+  }
+
+  claim if succeeds and as_ballot {
+    any report.render_ballot(_, _) returned text { text == result }
   }
 
   // A flow is only refused for a mistake that one of the steps found.
@@ -48,6 +60,8 @@ fn report_on(input: [u8]) -> Text {
   }
 
   round = graph.link(notation.parse(notation.decode(input)))
+  if as_ballot { return report.render_ballot(round, ballot.of(round)) }
+
   report.render(round, outline.of(round))
 }
 
@@ -68,12 +82,12 @@ fn main() -> u8 {
   // Any other flow's report is printed whole, or else the exit code says that it wasn't.
   claim not (report_on returned _)
     or (result == exit_output_lost and io.with_stdout failed)
-    or (result == 0 and any report_on(_) returned text { io.printed() == text.bytes })
+    or (result == 0 and any report_on(_, _) returned text { io.printed() == text.bytes })
   claim never uses Stdout except [io.with_stdout, cli.read, cli.report]
 
   options = cli.read<Options>("debateflow") catch e { return cli.report(e) }
   input = read_input(options.file) catch e { return io.report(exit_unreadable, "debateflow: {e}") }
-  output = report_on(input) catch mistakes {
+  output = report_on(input, options.ballot) catch mistakes {
     print_mistakes(options.file, mistakes)
     return exit_bad_flow
   }

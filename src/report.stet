@@ -1,6 +1,8 @@
-// Writes the outline out for a coach to read.
+// Writes the outline or the ballot out for a coach to read.
 import printf
+import ./ballot
 import ./graph { Graph }
+import ./history { History }
 import ./order { Order, Turn }
 import ./outline { Entry, Heading, Remark, Section }
 
@@ -9,6 +11,12 @@ pub fn render(graph: Graph, sections: [Section]) -> Text {
 
   var parts: List<Text> = [overview(graph)]
   for each in sections { parts.push(section(graph, each)) }
+  parts.join("\n")
+}
+
+pub fn render_ballot(graph: Graph, sections: [ballot.Section]) -> Text {
+  var parts: List<Text> = [overview(graph)]
+  for each in sections { parts.push(ballot_section(graph, each)) }
   parts.join("\n")
 }
 
@@ -99,4 +107,41 @@ fn responses(graph: Graph, notes: [Size]) -> Text {
       }
     })
     .join(", ")
+}
+
+fn ballot_section(graph: Graph, listed: ballot.Section) -> Text {
+  var text = "{ballot_heading(listed.heading)}: {listed.entries.size}\n"
+  for each in listed.entries {
+    text.add("  {title(graph, each.point)}\n")
+    for said in ballot_remarks(graph, each) { text.add("      {said}\n") }
+  }
+
+  text
+}
+
+fn ballot_heading(kind: ballot.Heading) -> Text {
+  match kind {
+    :stands_for(side) => "Stands for {side}"
+    :let_go_by(side) => "Let go by {side}"
+    :too_late => "Too late to answer"
+  }
+}
+
+fn ballot_remarks(graph: Graph, listed: History) -> List<Text> {
+  turns = listed.dropped_in.map(turn => turn_name(graph.order, turn))
+  var remarks: List<Text> = ["dropped in {turns.join(", ")}"]
+  if not listed.extended_by.is_empty() {
+    remarks.push("extended by {codes(graph, listed.extended_by)}")
+  }
+
+  if not listed.answered_earlier.is_empty() {
+    remarks.push("answered earlier by {codes(graph, listed.answered_earlier)}")
+  }
+
+  if not listed.answered_later.is_empty() {
+    remarks.push("answered later by {codes(graph, listed.answered_later)}")
+  }
+
+  if listed.let_go_in is some(turn) { remarks.push("let go in {turn_name(graph.order, turn)}") }
+  remarks
 }
