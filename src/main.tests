@@ -891,6 +891,30 @@ test "the model's rounds reach every kind of link and remark" {
   }
 }
 
+test "the whole ballot matches the model's" (seed: u64) {
+  var rng = random.new(seed)
+  made_up = model.make_round(edit rng)
+  expect ballot_on(made_up.file(edit rng)) == made_up.ballot()
+}
+
+test "the model's rounds reach every section and remark of the ballot" {
+  var rng = random.new(1), ballots = ""
+  for _ in 0..200 {
+    made_up = model.make_round(edit rng)
+    expected = made_up.ballot()
+    expect ballot_on(made_up.file(edit rng)) == expected
+    ballots.add(expected)
+  }
+
+  for heading in ["for pro", "for con", "by pro", "by con", "to answer"] {
+    expect ballots.contains("{heading}: 2\n")
+  }
+
+  for words in ["extended by", "answered earlier", "answered later", "let go in", "/S"] {
+    expect ballots.contains(words)
+  }
+}
+
 fn errors_in(file: Str) -> List<Text> {
   _ = report_on(file) catch e {
     return e.all.map(mistake => "{mistake.line}: {mistake.message}")

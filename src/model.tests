@@ -1,5 +1,5 @@
 // A slow, plain model of the rules, which shares no code with the program. It makes up rounds,
-// writes them as flow files, and works out their whole reports.
+// writes them as flow files, and works out their whole reports and ballots.
 import random
 
 // A note. Its links are positions in `Round.notes`, which is in speaking order.
@@ -285,7 +285,7 @@ fn Round.describe(self, at: Int) -> (List<Text>, List<Text>) {
   (headings + ["Dropped by {side}"], remarks)
 }
 
-pub fn Round.report(self) -> Text {
+fn Round.overview(self) -> Text {
   speeches = List.filled_by(@sides.size, speech => speech)
   var text = "Order: {speeches.map(speech => "S{speech}").join(" ")}\n"
   silent = speeches.filter(speech => @notes.all(note => note.speech != speech))
@@ -293,6 +293,11 @@ pub fn Round.report(self) -> Text {
     text.add("No notes, so taken as silent: {silent.map(speech => "S{speech}").join(" ")}\n")
   }
 
+  text
+}
+
+pub fn Round.report(self) -> Text {
+  var text = @overview()
   described = List.filled_by(@notes.size, at => @describe(at))
   drops: List<Text> = ["Dropped by pro", "Dropped by con"]
   for heading in drops + ["Disallowed", "Covered", "No speech left to answer"] {
@@ -308,6 +313,84 @@ pub fn Round.report(self) -> Text {
       text.add("{indent}{@code(at)}{gap}{@notes[at].text}\n")
       for remark in described[at].1 { text.add("{indent}    {remark}\n") }
     }
+  }
+
+  text
+}
+
+// Each turn is a list of speeches.
+fn Round.turns(self) -> List<List<Int>> {
+  speeches = List.filled_by(@sides.size, speech => speech)
+  List.filled_by(@turn_number(@sides.size - 1) + 1, number => {
+    speeches.filter(speech => @turn_number(speech) == number)
+  })
+}
+
+fn turn_name(turn: [Int]) -> Text { turn.map(speech => "S{speech}").join("/") }
+
+fn Round.only_in(self, turn: [Int], notes: [Int]) -> List<Int> {
+  notes.filter(at => turn.has(@notes[at].speech))
+}
+
+fn Round.is_only_disallowed(self, at: Int) -> Bool { @describe(at).0 == ["Disallowed"] }
+
+// Returns a point's heading on the ballot and the remarks below it, or none if it isn't listed.
+fn Round.weigh(self, point: Int) -> (Text, List<Text>)? {
+  makers = @select(at => @says(at, point) and not @is_only_disallowed(at))
+  turns = @turns()
+  var drops = List<List<Int>>()
+  for number in 1..turns.size {
+    due = @only_in(turns[number - 1], makers)
+    replies = @select(at => turns[number].has(@notes[at].speech))
+    if not due.is_empty() and due.all(owner => not replies.any(at => @meets(at, owner, point))) {
+      drops.push(turns[number])
+    }
+  }
+
+  first_drop = try drops.first()
+  var remarks: List<Text> = ["dropped in {drops.map(turn => turn_name(turn)).join(", ")}"]
+  answers = @select(at => makers.any(owner => @meets(at, owner, point)))
+  earlier = answers.filter(at => first_drop.all(speech => @notes[at].speech < speech))
+  later = answers.filter(at => first_drop.all(speech => @notes[at].speech > speech))
+  extensions = makers.filter(at => at != point)
+  if not extensions.is_empty() { remarks.push("extended by {@codes(extensions)}") }
+  if not earlier.is_empty() { remarks.push("answered earlier by {@codes(earlier)}") }
+  if not later.is_empty() { remarks.push("answered later by {@codes(later)}") }
+
+  born = @notes[point].speech
+  side = @sides[born]
+  final_speech = @sides.find_last_where(each => each == side) else panic("the side has spoken")
+  var needed = turns.filter(turn => turn[0] > born and @sides[turn[0]] == side)
+  needed.push([final_speech])
+  gap = needed.first_where(turn => @only_in(turn, makers).is_empty())
+  if gap is some(turn) { remarks.push("let go in {turn_name(turn)}") }
+
+  speeches = List.filled_by(@sides.size, speech => speech)[born..]
+  if speeches.all(speech => @sides[speech] == side or @is_final(speech)) {
+    return ("Too late to answer", remarks)
+  }
+
+  (if gap is none { "Stands for {side}" } else { "Let go by {side}" }, remarks)
+}
+
+pub fn Round.ballot(self) -> Text {
+  var text = @overview()
+  weighed = List.filled_by(@notes.size, at => @weigh(at))
+  headings = [
+    "Stands for pro", "Stands for con", "Let go by pro", "Let go by con", "Too late to answer",
+  ]
+  for heading in headings {
+    var count = 0, lines = ""
+    for at, each in weighed {
+      if each is some((under, remarks)) and under == heading {
+        count += 1
+        gap = if @notes[at].text.is_empty() { "" } else { "  " }
+        lines.add("  {@code(at)}{gap}{@notes[at].text}\n")
+        for remark in remarks { lines.add("      {remark}\n") }
+      }
+    }
+
+    text.add("\n{heading}: {count}\n{lines}")
   }
 
   text
