@@ -26,6 +26,16 @@ Covered: 199998
 No speech left to answer: 50000
 END
 
+"$PROGRAM" --ballot round > out
+grep '^[A-Z].*: [0-9]*$' out > totals
+diff - totals <<END
+Stands for aff: 1
+Stands for neg: 0
+Let go by aff: 0
+Let go by neg: 0
+Too late to answer: 0
+END
+
 # In policy, each 2AC and 2NC note makes a point of its own. The last 2NC note only repeats its old
 # answer, so neg drops the 2AC's point there, and again when the 1AR extends it.
 awk 'BEGIN {
@@ -50,4 +60,30 @@ Dropped by neg: 2
 Disallowed: 1
 Covered: 209998
 No speech left to answer: 35000
+END
+
+# Nothing is answered, so every point is on the ballot. Aff keeps its case, and neg lets go of
+# every second point.
+awk 'BEGIN {
+  n = 35000
+  print "order: policy"
+  for (i = 1; i <= n; i++) {
+    print "1AC." i ": point"
+    print "1NC." i ": point"
+    print "2AC." i " ^1AC." i ": extension"
+    print "2NC." i " ^1NC." i ": extension"
+    print "1AR." i " ^2AC." i ": extension"
+    print "2NR." i (i % 2 ? " ^2NC." i : "") ": extension or new point"
+    print "2AR." i " ^1AR." i ": extension"
+  }
+}' > round
+
+"$PROGRAM" --ballot round > out
+grep '^[A-Z].*: [0-9]*$' out > totals
+diff - totals <<END
+Stands for aff: 35000
+Stands for neg: 17500
+Let go by aff: 0
+Let go by neg: 17500
+Too late to answer: 17500
 END
