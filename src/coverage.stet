@@ -62,17 +62,26 @@ pub fn judge(graph: Graph) -> List<Finding> {
 
   lineages = lineage.trace_all(graph)
   given = responses.by_point(graph, lineages)
-  List.filled_by(graph.notes.size, at => judge_note(graph, lineages, given, at))
+  turns = graph.order.turns()
+  List.filled_by(graph.notes.size, at => {
+    judge_note(graph, lineages, given, at, turns[graph.notes[at].speech])
+  })
 }
 
 // A note that repeats several points is only covered if all of them are answered.
-fn judge_note(graph: Graph, lineages: [Lineage], given: Responses, at: Size) -> Finding {
-  proved require at < graph.notes.size
+fn judge_note(
+  graph: Graph,
+  lineages: [Lineage],
+  given: Responses,
+  at: Size,
+  own_turn: Turn,
+) -> Finding {
+  proved require at < graph.notes.size and own_turn == graph.order.turn_of(graph.notes[at].speech)
   proved require lineage.are_true_to(graph, lineages) and responses.is_true_to(graph, given)
   claim is_right(graph, at, result)
 
   note = graph.notes[at]
-  disallowed = new_responses(graph, lineages, given, at)
+  disallowed = new_responses(graph, lineages, given, at, own_turn)
   if is_disallowed(graph, at) { return Finding { verdict: :disallowed, disallowed } }
 
   turn = graph.order.next_turn(note.speech) else return Finding { verdict: :last_word, disallowed }
@@ -155,8 +164,14 @@ fn in_speaking_order(notes: Set<Size>) -> List<Size> {
 }
 
 // Lists the notes to which the one at `at` gives a new response in a final speech.
-fn new_responses(graph: Graph, lineages: [Lineage], given: Responses, at: Size) -> List<Size> {
-  proved require at < graph.notes.size
+fn new_responses(
+  graph: Graph,
+  lineages: [Lineage],
+  given: Responses,
+  at: Size,
+  turn: Turn,
+) -> List<Size> {
+  proved require at < graph.notes.size and turn == graph.order.turn_of(graph.notes[at].speech)
   proved require lineage.are_true_to(graph, lineages) and responses.is_true_to(graph, given)
   claim every target: Size {
     result.has(target) == rules.is_new_response(graph, at, target)
@@ -165,7 +180,6 @@ fn new_responses(graph: Graph, lineages: [Lineage], given: Responses, at: Size) 
   note = graph.notes[at]
   if not graph.order.is_final(note.speech) { return [] }
 
-  turn = graph.order.turn_of(note.speech)
   var targets = List<Size>()
   for linked in note.answers {
     invariant every target: Size {

@@ -113,8 +113,14 @@ pub fn Order.turn_of(self, speech: Int) -> Turn {
 
 // Returns the turn of each speech, for a caller that needs many of them.
 pub fn Order.turns(self) -> List<Turn> {
+  claim result.size == @speeches.size
+  claim every speech, turn in result { turn == @turn_of(speech) }
+
   var turns = List<Turn>()
   while turns.size < @speeches.size {
+    invariant turns.size <= @speeches.size
+    invariant every speech, done in turns { done == @turn_of(speech) }
+
     turn = @turn_of(turns.size)
     turns.grow_to(turn.last + 1, turn)
   }
