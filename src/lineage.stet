@@ -161,7 +161,7 @@ fn mentions_in(graph: Graph, lineages: [Lineage], notes: Set<Size>) -> Set<Menti
   mentions
 }
 
-proof fn disputes_follow_the_links(graph: Graph, note: Size, point: Size) {
+pub proof fn disputes_follow_the_links(graph: Graph, note: Size, point: Size) {
   require note < graph.notes.size
   claim disputes(graph, note, point)
     == ((not rules.is_final(graph, note)

@@ -111,10 +111,19 @@ pub fn Order.turn_of(self, speech: Int) -> Turn {
   Turn { first, last }
 }
 
+// Does the list have the turn of each speech? Then each turn is followed by the other side's next.
+pub spec fn Order.has_turns(self, turns: [Turn]) -> Bool {
+  turns.size == @speeches.size
+    and (every speech, turn in turns { turn == @turn_of(speech) })
+    and (every turn in turns {
+      every inside in turn.first..=turn.last { turns[inside] == turn }
+    })
+    and every speech, turn in turns { @next_turn(speech) == turns.get(turn.last + 1) }
+}
+
 // Returns the turn of each speech, for a caller that needs many of them.
 pub fn Order.turns(self) -> List<Turn> {
-  claim result.size == @speeches.size
-  claim every speech, turn in result { turn == @turn_of(speech) }
+  claim @has_turns(result)
 
   var turns = List<Turn>()
   while turns.size < @speeches.size {

@@ -15,6 +15,8 @@ pub fn render(graph: Graph, sections: [Section]) -> Text {
 }
 
 pub fn render_ballot(graph: Graph, sections: [ballot.Section]) -> Text {
+  proved require ballot.is_true_to(graph, sections)
+
   var parts: List<Text> = [overview(graph)]
   for each in sections { parts.push(ballot_section(graph, each)) }
   parts.join("\n")

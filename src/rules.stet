@@ -143,6 +143,69 @@ pub spec fn had_no_way_to_answer(graph: Graph, turn: Turn, point: Int) -> Bool {
     }
 }
 
+// Does the note make the point, in the turn just before `turn`?
+pub spec fn is_due_in(graph: Graph, turn: Turn, note: Int, point: Int) -> Bool {
+  makes(graph, note, point)
+    and not is_disallowed(graph, note)
+    and graph.order.next_turn(graph.notes[note].speech) == turn
+}
+
+// The ballot counts a drop if the point is due, and is left unanswered for each note that makes it.
+pub spec fn is_dropped_in(graph: Graph, turn: Turn, point: Int) -> Bool {
+  opaque
+  (any note in 0..graph.notes.size { is_due_in(graph, turn, note, point) })
+    and every note in 0..graph.notes.size {
+      if is_due_in(graph, turn, note, point) { not is_answered_in(graph, turn, note, point) }
+    }
+}
+
+// Does `reply` answer the point, for any note that makes it?
+pub spec fn answers_for_any(graph: Graph, reply: Int, point: Int) -> Bool {
+  any note: Size { answers(graph, reply, note, point) }
+}
+
+pub spec fn is_made_in(graph: Graph, turn: Turn, point: Int) -> Bool {
+  any note in 0..graph.notes.size {
+    makes(graph, note, point) and turn.first <= graph.notes[note].speech <= turn.last
+  }
+}
+
+// Does the point's side give this speech after it, in a turn that doesn't make the point?
+pub spec fn is_lacking_at(graph: Graph, speech: Int, point: Int) -> Bool {
+  0 <= point < graph.notes.size
+    and graph.notes[point].speech < speech < graph.order.speeches.size
+    and graph.order.speeches[speech].side == graph.order.speeches[graph.notes[point].speech].side
+    and not is_made_in(graph, graph.order.turn_of(speech), point)
+}
+
+// A point is kept if each later turn of its side makes it, and so does that side's final speech.
+pub spec fn is_kept(graph: Graph, point: Int) -> Bool {
+  (every speech in 0..graph.order.speeches.size { not is_lacking_at(graph, speech, point) })
+    and any note in 0..graph.notes.size { makes(graph, note, point) and is_final(graph, note) }
+}
+
+// Otherwise it's let go in the first turn that lacks it or, if none does, in the final speech.
+pub spec fn is_let_go_in(graph: Graph, turn: Turn, point: Int) -> Bool {
+  speeches = graph.order.speeches
+  if not 0 <= point < graph.notes.size or not 0 <= turn.first < speeches.size { return false }
+  if any speech in 0..turn.first { is_lacking_at(graph, speech, point) } { return false }
+  if is_lacking_at(graph, turn.first, point) { return turn == graph.order.turn_of(turn.first) }
+
+  turn.first == turn.last
+    and speeches[turn.first].side == speeches[graph.notes[point].speech].side
+    and graph.order.is_final(turn.first)
+    and not is_made_in(graph, turn, point)
+}
+
+// Once the point was made, did the other side give a speech that allowed new responses?
+pub spec fn could_be_answered(graph: Graph, point: Int) -> Bool {
+  0 <= point < graph.notes.size
+    and any speech in graph.notes[point].speech..graph.order.speeches.size {
+      graph.order.speeches[speech].side != graph.order.speeches[graph.notes[point].speech].side
+        and not graph.order.is_final(speech)
+    }
+}
+
 // Every answer goes back to a link to the point, which isn't to one of the note's neighbors.
 pub proof fn an_answer_has_a_target(graph: Graph, reply: Int, note: Int, point: Int) {
   decreases reply
