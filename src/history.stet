@@ -315,7 +315,7 @@ proof fn a_point_is_due_after_each_turn_that_makes_it(
   prove turns[graph.notes[maker].speech] == made
 }
 
-proof fn a_point_makes_itself(graph: Graph, note: Size, point: Size) {
+pub proof fn a_point_makes_itself(graph: Graph, note: Size, point: Size) {
   require rules.makes(graph, note, point)
   decreases note
   claim rules.makes(graph, point, point)
