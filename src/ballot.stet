@@ -80,9 +80,6 @@ fn heading_for(graph: Graph, dropped: History) -> Heading {
   // A point that came too late could only be dropped in one turn.
   first = dropped.dropped_in[0]
   prove rules.is_dropped_in(graph, first, dropped.point) by { prove dropped.dropped_in.has(first) }
-  proof disputes.a_drop_is_a_turn_with_no_dispute(graph, first, dropped.point)
-  prove rules.had_no_way_to_answer(graph, first, dropped.point)
-    != rules.could_be_answered(graph, dropped.point)
   if coverage.came_too_late(graph, dropped.point, first) { return :too_late }
 
   side = graph.order.side(graph.notes[dropped.point].speech)

@@ -29,6 +29,7 @@ pub proof fn a_drop_is_a_turn_with_no_dispute(graph: Graph, turn: Turn, point: S
     }
   }
 
+  // The prover can do without the lemma, but only by a long search.
   prove every reply in 0..graph.notes.size {
     lineage.disputes(graph, reply, point) == rules.answers_for_any(graph, reply, point)
   } by {
@@ -51,12 +52,6 @@ pub proof fn to_dispute_is_to_answer(graph: Graph, reply: Int, point: Int) {
     if rules.answers(graph, reply, note, point) { lineage.disputes(graph, reply, point) }
   } by {
     rules.an_answer_has_a_target(graph, reply, note, point)
-  }
-
-  prove every target: Size {
-    if rules.responds_to(graph, reply, target) and rules.makes(graph, target, point) {
-      rules.answers(graph, reply, target, point)
-    }
   }
 }
 

@@ -560,8 +560,6 @@ pub proof fn a_drop_on_the_ballot_is_in_the_report(
   note = range_list(0, graph.notes.size)
       .first_where(each => rules.is_due_in(graph, turn, each, listed.point))
     else return
-  prove not rules.is_answered_in(graph, turn, note, listed.point)
-  prove not rules.is_covered_in(graph, turn, note)
   spec side = graph.order.speeches[turn.first].side
   prove outline.belongs(graph, note, :dropped_by(side))
   section =

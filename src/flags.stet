@@ -162,7 +162,6 @@ proof fn the_targets_are_the_same(graph: Graph, struck: Graph, reply: Size, targ
   decreases reply
   claim rules.responds_to(graph, reply, target) == rules.responds_to(struck, reply, target)
 
-  the_links_are_the_same_until_the_end(graph, struck, reply)
   prove every other in graph.notes[reply].repeats {
     rules.responds_to(graph, other, target) == rules.responds_to(struck, other, target)
   } by {

@@ -83,10 +83,6 @@ pub fn of_dropped_points(graph: Graph) -> List<History> {
   turns = graph.order.turns()
   var histories = List<History>()
   for point, exchange in exchanges(graph) {
-    invariant every done in 0..point {
-      was_dropped(graph, done) == any each in histories { each.point == done }
-    }
-
     invariant every at, each in histories {
       each.point < point
         and is_right(graph, each)
@@ -157,7 +153,6 @@ fn follow(graph: Graph, turns: [Turn], point: Size, exchange: Exchange) -> Histo
 
   made_in = turns_with(graph, turns, exchange.makers)
   dropped_in = drops(graph, turns, point, made_in, exchange.replies)
-  prove if dropped_in.size > 0 { dropped_in.has(dropped_in[0]) }
   first = try dropped_in.first()
   prove every note: Size {
     exchange.replies.has(note) == rules.answers_for_any(graph, note, point)
@@ -239,6 +234,7 @@ fn drops(graph: Graph, turns: [Turn], point: Size, made_in: [Turn], replies: [Si
   }
 
   prove every turn: Turn { found.has(turn) == rules.is_dropped_in(graph, turn, point) } by {
+    // This is why it's enough to look at who disputes the point.
     disputes.a_drop_is_a_turn_with_no_dispute(graph, turn, point)
     a_point_is_due_after_each_turn_that_makes_it(graph, turns, point, made_in, turn)
     prove if disputes.is_due(graph, turn, point) {
@@ -305,14 +301,6 @@ proof fn a_point_is_due_after_each_turn_that_makes_it(
   prove every at, note in graph.notes {
     if rules.makes(graph, at, point) { made_in.has(turns[note.speech]) }
   }
-
-  made = made_in.first_where(each => turns.get(each.last + 1) == turn) else return
-  prove made_in.has(made)
-  maker = range_list(0, graph.notes.size).first_where(note => {
-    rules.makes(graph, note, point) and made.first <= graph.notes[note].speech <= made.last
-  }) else return
-
-  prove turns[graph.notes[maker].speech] == made
 }
 
 pub proof fn a_point_makes_itself(graph: Graph, note: Size, point: Size) {
