@@ -21,12 +21,7 @@
 - A point with no links is allowed in a final speech. Only responses are disallowed there.
 - A note that repeats a point and adds a disallowed response is listed twice: under Disallowed, and under the verdict on what it repeats.
 - Leaving a neighbor out only affects that note. If it's extended in a later speech, a repeat of the grouped answer covers the extension, as any old answer to that point does.
-- A link in a final speech is allowed when its own note carries an answer to one of the target's points, and its whole turn answers all of them.
 - A flagged link still names its target, so that note isn't left out. What the flagged note carries can then answer it in part, but never helps to cover it.
-- `--ballot` lists each dropped point once, under the note that first made it, with the report's input, errors and exit codes. A note that's only a disallowed response makes no point.
-- On the ballot, a point is dropped in a turn if the turn just before has a note that makes it, and it's left unanswered for every such note.
-- A point is kept if each later turn of its side makes it, and so does that side's final speech. Otherwise it's let go, in the first turn that lacks it, or else in the final speech, and bringing it back doesn't mend that.
-- A dropped point that was first made after the other side's last chance for a new response is only listed as too late to answer, kept or not.
 - On the ballot, a note with a flagged link is still listed as an answer to the points whose old answers it carries.
 - An answer is marked "(grouped)" if its own `>` links name more than one note.
 - Names of speeches, sides and groups are letters, digits and `_`, and ignore case. A mark that doesn't combine with its letter into one character is refused, so most Hindi and Thai words are. A group's name needs a letter, and its members are points and ranges, not other groups.

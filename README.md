@@ -4,6 +4,7 @@ Reads a debate flow, links its notes into an argument graph, and reports what ea
 
     stet build                           # writes tmp/main
     tmp/main examples/carbon-tax.flow    # with no file, it reads standard input
+    tmp/main --ballot FILE               # just the drops that decide the round
 
 That flow is
 
@@ -82,16 +83,49 @@ A note is one line: its codes, a colon, and any text. Lines can be in any order,
 - **Final speeches.** In a side's last speech, a note answers only what it carries forward with `^`. A `>` link there is allowed if its own note carries an answer to at least one of the target's points, and its turn as a whole answers all of them. Any other response is disallowed: it covers nothing, and is owed no answer. That includes a response to a point that was new in the speech just before.
 - **Errors.** A link to a point that's missing, later, in the same speech or on the wrong side is an error, and so is one that's written after the colon. Errors go to standard error as `FILE:LINE: message`, and there's then no report.
 
-It exits with 0 after a report, 1 for errors in the flow, 2 for a wrong option or an unreadable file, 3 if the report couldn't be written, and 141 if its reader went away, as after `| head`.
+## The ballot
+A judge only counts a drop if the point is extended to the end. `--ballot` prints a ballot in place of the report, which lists each dropped point once, under the note that first made it. For the flow above, that's
 
-Time and memory grow in step with the number of notes, unless thousands of them share points. If 4,000 notes each repeat the same 4,000 points, it takes about 4 s and 1.1 GB. If two sides go on extending and answering one argument, each speech adds a point to it, so 500 speeches take 1 s and 2,000 take two or three minutes.
+```
+Order: 1AC 1NC 1AR 2NR 2AR
+
+Stands for aff: 0
+
+Stands for neg: 0
+
+Let go by aff: 1
+  1AC.3  Cleaner air saves lives
+      dropped in 1NC, 2NR
+      extended by 1AR.3
+      let go in 2AR
+
+Let go by neg: 1
+  1NC.2  Energy prices hurt the poor
+      dropped in 1AR
+      let go in 2NR
+
+Too late to answer: 1
+  1AR.1  A border fee stops the flight
+      dropped in 2NR
+      extended by 2AR.1
+```
+
+- **Dropped.** A point is dropped in a turn if the turn just before has a note that makes it, and it's left unanswered for every such note. A note that's only a disallowed response makes no point, but one that also repeats a point extends it.
+- **Kept or let go.** A dropped point stands if each later turn of its own side makes it, counting from where it was first made, and so does that side's final speech. Otherwise it's let go, in the first turn that lacks it or else in the final speech. Bringing it back doesn't mend that.
+- **Too late.** A dropped point that was first made after the other side's last chance for a new response is only listed under "Too late to answer", kept or not.
+- **Answers.** "Answered earlier by" and "answered later by" name the notes that answer the point, for any note that makes it, before and after its first drop. They don't undo the drop, and a disallowed response is no answer.
+
+## Exit codes and speed
+It exits with 0 after a report or a ballot, 1 for errors in the flow, 2 for a wrong option or an unreadable file, 3 if the output couldn't be written, and 141 if its reader went away, as after `| head`.
+
+Time and memory grow in step with the number of notes, unless thousands of them share points. If 4,000 notes each repeat the same 4,000 points, it takes about 4 s and 1.1 GB. If two sides go on extending and answering one argument, each speech adds a point to it, so 500 speeches take 1 s and 2,000 take two or three minutes. The ballot takes about as long as the report on a large flow, and less on those two.
 
 ## What's checked
-The proofs begin with the notes, groups and order as they were read from the file. They end with the report's outline: its headings, the notes under each, and the notes that each remark names. They cover every flow on which the program finishes.
+The proofs begin with the notes, groups and order as they were read from the file. They end with the outline of the report or the ballot: its headings, the notes under each, and the notes that each remark names. They cover every flow on which the program finishes.
 
 **Proved of the links** (src/references.stet has the terms, and src/faults.stet a second wording):
 - The graph has each of the flow's notes once, in speaking order, with its own text. A note's links go to exactly the notes that its codes, ranges and groups name: no member is lost, and no neighbor is taken in.
-- A flow that was read is refused exactly when it has a mistake: a link to a point that's missing, later, in the same speech or on the wrong side, a group that's missing or has a missing member, a note in an unknown speech, or a code or group name that's used twice. Then there's at least one error, no report is printed, and the exit code is 1. For any other, the report is all that's printed and the exit code is 0, unless the write fails.
+- A flow that was read is refused exactly when it has a mistake: a link to a point that's missing, later, in the same speech or on the wrong side, a group that's missing or has a missing member, a note in an unknown speech, or a code or group name that's used twice. Then there's at least one error, no report is printed, and the exit code is 1. For any other, the report or the ballot is all that's printed and the exit code is 0, unless the write fails.
 
 **Proved of the verdicts** (src/rules.stet has the terms, and src/fairness.stet what must never happen):
 - Unless a note is disallowed itself, it's dropped exactly when the other side's next turn leaves one of its points unanswered.
@@ -101,18 +135,27 @@ The proofs begin with the notes, groups and order as they were read from the fil
 - A note that repeats nothing, and links only to a note's neighbors in its speech, never counts as an answer to it, whatever they repeat. If the whole turn is like that, the note is dropped, unless it's disallowed.
 - An answer gets no credit for a note that it leaves out, if it names a neighbor that makes all of that note's points, unless it carries a link to that note. If every note of the next turn leaves a note out, and names a neighbor that shares a given point with it, that point is left unanswered and the note is dropped, unless it's disallowed.
 - A note with no `>` links, or in a final speech, answers only what a note that it repeats did. So each point of a covered note was answered outside a final speech, and repeating timely answers never makes a late one.
-- Exactly the new responses in final speeches are flagged. Where a final speech is a whole turn, its link to a note that's due and not disallowed is let through exactly when that note is covered with this answer's help. A note in a final speech that carries nothing forward has every link flagged, and counts as an answer to nothing. Whatever a final speech does respond to, its side had already named in an earlier speech.
+- Exactly the new responses in final speeches are flagged. A final speech's link to a note that's due in its turn and not disallowed is let through exactly when that note is covered with this answer's help. A note in a final speech that carries nothing forward has every link flagged, and counts as an answer to nothing. Whatever a final speech does respond to, its side had already named in an earlier speech.
+- A flagged link never turns a drop into a cover: a covered note would still be covered if any or all of the flagged links were struck out (src/flags.stet).
 - An answer that's carried forward, even into a final speech, isn't flagged for the note that it answered. Nor is it flagged for a repeat of just that note, and it covers that repeat if it comes in the next turn. Unless the answer links to the repeat itself, that leaves out two cases. The repeat may have a point of its own, and then no other point is left unanswered. Or the answer or its carrier may leave the repeat out for a neighbor that shares a point with it.
 
-**Proved of the outline** (src/outline.stet):
+**Proved of the report's outline** (src/outline.stet):
 - Every note is listed once under its verdict. The only second listing is under Disallowed, for a repeat that adds a new response.
 - A drop is listed under the side that made it, with the turn that it passed up.
 - "Covered by" names exactly the notes that answered it in that turn, and there's always one. "Answered later by" names exactly those that came after that turn and answered a point that it had left unanswered. The other remarks also appear exactly when they should, and stand for exactly the right notes.
 
+**Proved of the ballot** (src/ballot.stet and src/history.stet, with the terms in src/rules.stet):
+- A point stands for its side exactly when the other side dropped it, having had a chance for a new response, and its own side kept it to the end. Any other dropped point is let go or too late, as above. Each is listed once, in speaking order, and no other point is listed.
+- Each remark stands for exactly the right turns or notes.
+- Every drop on the ballot is a drop in the report, by the same side in the same turn, of a note that makes that point.
+- A point isn't dropped in a turn that links to any note that makes it, outside a final speech.
+- Striking out flagged links changes none of the ballot's drops, except that a note that's left with no links becomes a point.
+
 **Only tested:**
 - Reading the file: its lines, codes and speaking order, which spellings count as one name, and catching a link after the colon or an unusual line break.
 - Each error's wording and line, and which mistakes are reported when there are several. One can hide another until it's mended.
-- Turning the outline into text and printing it. That includes the counts, the "in 1NC" lines, the "(grouped)" mark, and the order of the headings and of the remarks and their codes.
+- That `--ballot` chooses the ballot.
+- Turning either outline into text and printing it. That includes the counts, the "in 1NC" lines, the "(grouped)" mark, and the order of the headings and of the remarks and their codes.
 - That shuffling the file's lines changes nothing, and that no input crashes the program. Some positions in lists are checked at run time, where a bug would stop it with exit code 101.
 
-Whole reports and errors are compared with a separate, plain model on generated rounds, which are shuffled and use the notation's different forms. A script runs an LD flow and a policy flow, each of about 250,000 notes.
+Whole reports, ballots and errors are compared with a separate, plain model on generated rounds, which are shuffled and use the notation's different forms. A script runs the report and the ballot on an LD flow and on policy flows, each of about 250,000 notes.
