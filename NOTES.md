@@ -1,5 +1,8 @@
 # Notes
 
+## Open question
+- **What should `--through` say in the middle of a turn, as with `--through 2NC`?** The ticket spares a note only if the other side "hasn't spoken since". Taken to the letter, a 2AC note that the 2NC didn't answer would be "dropped in 2NC/1NR" before the 1NR was given, even if the 1NR answers it. That breaks rule 1, so such a note is under "Still to answer" until the turn is over. One that the 2NC did answer is covered.
+
 ## Rules that must always hold
 1. A point is reported as dropped exactly when the other side had a next turn and didn't answer it there. The drop is charged to that side and that turn, and a later answer doesn't undo it.
 2. A grouped answer covers every note in its group. It never answers the same point for a neighbor that it left out, unless it carries a link to that neighbor.
@@ -11,12 +14,16 @@
 8. A flagged link never turns a drop into a cover.
 9. On the ballot, a point stands exactly when the other side dropped it, having had a chance for a new response, and its own side kept it to the end.
 10. Every drop on the ballot is a drop in the report, by the same side in the same turn.
+11. With `--through`, every note up to that speech is listed with one verdict, and no later note appears anywhere in the report. Without it, rule 6 covers the whole flow, and the report has no `Through:` line or "Still to answer".
 
 ## Other rules
 - A final speech may not answer a point that was new just before it. The point counts as dropped, and the report says that no new response was allowed.
 - Speeches in a row by one side are one turn, so the 2NC and the 1NR may share out the 2AC's points.
 - A group may be a list of points in a link, or have a name.
-- Every speech in the order is taken to have been given. One with no notes drops all that it had to answer, and the report names it at the top.
+- Every speech in the order is taken to have been given, or with `--through`, every one up to that speech. One with no notes drops all that it had to answer, and the report names it at the top.
+- With `--through`, a note that isn't covered is still to answer until the other side's next turn is over. Its only remarks are what it repeats and what's disallowed, even if it has been answered in part.
+- With `--through`, the whole order still decides which speeches are final, and which repeats make a point of their own.
+- With `--through`, the whole file is still checked, so an error in a later speech gets no report. The flow's errors come before an unknown speech, and `--through` with `--ballot` is refused before the file is read.
 - A side with only one speech can't respond at all, since that speech is its final one.
 - A point with no links is allowed in a final speech. Only responses are disallowed there.
 - A note that repeats a point and adds a disallowed response is listed twice: under Disallowed, and under the verdict on what it repeats.
