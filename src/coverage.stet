@@ -8,6 +8,7 @@ import ./rules
 pub type Verdict =
   | covered
   | dropped(Turn)  // The other side passed up this turn.
+  | pending(Turn)  // It isn't covered yet, but the round was stopped before this turn was over.
   | last_word      // The other side didn't speak again.
   | disallowed     // It's only a new response in a final speech, so it's owed no answer.
 
@@ -27,7 +28,8 @@ pub spec fn is_right(graph: Graph, note: Int, finding: Finding) -> Bool {
     :covered => next is some(turn)
       and rules.is_covered_in(graph, turn, note)
       and lists_answers(graph, note, turn, finding)
-    :dropped(turn) => next == turn
+    :dropped(turn) | :pending(turn) => next == turn
+      and (finding.verdict is :dropped(_)) == rules.is_over(graph, turn)
       and not rules.is_covered_in(graph, turn, note)
       and lists_answers(graph, note, turn, finding)
     :last_word => next is none
@@ -139,8 +141,10 @@ fn judge_note(
     late.has(reply) == rules.replies_late(graph, turn, reply, at)
   }
 
+  // A side may answer in any speech of its turn, so it drops nothing until the last is given.
+  uncovered: Verdict = if graph.is_given(turn.last) { :dropped(turn) } else { :pending(turn) }
   Finding {
-    verdict: if missed.is_empty() { :covered } else { :dropped(turn) },
+    verdict: if missed.is_empty() { :covered } else { uncovered },
     timely: in_speaking_order(timely),
     late: in_speaking_order(late),
     missed: in_speaking_order(missed),

@@ -1,14 +1,20 @@
 import ./notation
 
 // Sums up what became of one note of a policy round. A semicolon ends each note's codes.
-fn outcome(codes: Str, code: Str) -> Text {
-  round = graph.link(notation.parse("order: policy\n{codes.replace(";", ":\n")}:"))
+fn outcome(codes: Str, code: Str, through: Str? = none) -> Text {
+  var round = graph.link(notation.parse("order: policy\n{codes.replace(";", ":\n")}:"))
+  if through is some(name) {
+    speech = round.order.find(name) else panic("the test names a speech of a policy round")
+    round = graph.stop_after(round, speech)
+  }
+
   at = List.filled_by(round.notes.size, at => round.code(at).text()).find(code)
     else panic("the test names a note of its own")
   finding = judge(round)[at]
   var summary = match finding.verdict {
     :covered => "covered"
     :dropped(turn) => "dropped in {round.order.speeches[turn.last].name}"
+    :pending(turn) => "pending until {round.order.speeches[turn.last].name}"
     :last_word => "last word"
     :disallowed => "disallowed"
   }
@@ -178,4 +184,26 @@ test "a response to a point from the speech just before is new too" {
   expect outcome(round, "1AR.1") == "dropped in 2NR"
   expect outcome(round, "2NR.1") == "disallowed, new to 1AR.1"
   expect outcome(round, "2AR.1") == "disallowed, new to 2NR.1"
+}
+
+test "a point isn't dropped before the other side has spoken, and later notes answer nothing" {
+  round = "1AC.1; 1AC.2; 1NC.1 >1AC.1; 2NC.1 >1AC.2"
+  expect outcome(round, each("1AC.1", "1AC.2"), through: "1AC") == "pending until 1NC"
+  expect outcome(round, "1AC.1", through: "1NC") == "covered, by 1NC.1"
+  expect outcome(round, "1AC.2", through: each("1NC", "2AC")) == "dropped in 1NC"
+  expect outcome(round, "1AC.2", through: "2NC") == "dropped in 1NC, late 2NC.1"
+}
+
+test "the block drops nothing until both of its speeches are given" {
+  round = "2AC.1; 2AC.2; 2AC.3; 2NC.1 >2AC.1; 1NR.1 >2AC.2"
+  expect outcome(round, "2AC.1", through: "2NC") == "covered, by 2NC.1"
+  expect outcome(round, each("2AC.2", "2AC.3"), through: "2NC") == "pending until 1NR"
+  expect outcome(round, "2AC.2", through: "1NR") == "covered, by 1NR.1"
+  expect outcome(round, "2AC.3", through: "1NR") == "dropped in 1NR"
+}
+
+test "stopping the round doesn't make a speech final, or a final one ordinary" {
+  round = "1AC.1; 1NC.1 >1AC.1; 2NR.1 >1AC.1"
+  expect outcome(round, "1NC.1", through: "1NC") == "pending until 2AC"
+  expect outcome(round, "2NR.1", through: "2NR") == "disallowed, new to 1AC.1"
 }

@@ -10,8 +10,17 @@ import ./references
 // Elsewhere, a note is identified by its position in `Graph.notes`.
 pub data Note { speech: Size, number: Int, text: Text, answers: Set<Size>, repeats: Set<Size> }
 
-pub type Graph { pub readonly order: Order, pub readonly notes: List<Note> }
+pub type Graph {
+  pub readonly order: Order,  // The whole order, with any speeches that are still to come.
+  pub readonly notes: List<Note>,
+  pub readonly through: Size? = none,  // The speech after which the round was stopped, if it was.
+}
   claim every note in @notes { note.speech < @order.speeches.size }
+
+  // A round that was stopped has no note from a later speech.
+  claim if @through is some(last) {
+    last < @order.speeches.size and every note in @notes { note.speech <= last }
+  }
 
   // The notes are in speaking order, and then in the order of their numbers.
   claim every at, note in @notes {
@@ -42,6 +51,7 @@ pub type Graph { pub readonly order: Order, pub readonly notes: List<Note> }
 // Does the graph have just the flow's notes, each with its own text and just the links it names?
 pub spec fn is_true_to(flow: Flow, graph: Graph) -> Bool {
   graph.order.speeches == flow.order.speeches
+    and graph.through is none
     and (every written in flow.notes {
       any note in graph.notes { references.has_code(flow, written, note.speech, note.number) }
     })
@@ -117,6 +127,29 @@ spec fn is_linked(flow: Flow, entries: [Entry], from: Int, note: Note) -> Bool {
     and links.are_allowed(note.answers, flow, entries, entry.speech, :answers)
     and links.are_allowed(note.repeats, flow, entries, entry.speech, :repeats)
 }
+
+// Does `so_far` have just the whole round's notes up to the end of `speech`, unchanged?
+pub spec fn is_stopped_after(whole: Graph, speech: Int, so_far: Graph) -> Bool {
+  whole.through is none
+    and so_far.through is some(last)
+    and last == speech
+    and identical(so_far.order, whole.order)
+    and so_far.notes.size <= whole.notes.size
+    and (every at, note in so_far.notes { identical(note, whole.notes[at]) })
+    and every at in so_far.notes.size..whole.notes.size { whole.notes[at].speech > speech }
+}
+
+// Returns the round as it stood when `speech` ended. Links only go back, so none is left dangling.
+pub fn stop_after(take whole: Graph, speech: Size) -> Graph {
+  proved require whole.through is none and speech < whole.order.speeches.size
+  claim is_stopped_after(old whole, speech, result)
+
+  var notes = take whole.notes
+  if notes.find_where(note => note.speech > speech) is some(later) { notes.truncate(later) }
+  Graph { order: whole.order, notes, through: speech }
+}
+
+pub fn Graph.is_given(self, speech: Int) -> Bool { not (@through is some(last) and speech > last) }
 
 // Returns a note's code, with its speech spelled as in the order.
 pub fn Graph.code(self, note: Int) -> Code {

@@ -88,3 +88,13 @@ test "a named group's points are checked like any others" {
   expect mistakes_in("1AC.1:\ngroup a: 1AC.1\ngroup A: 1AC.1\n1NC.1 >b:")
     == ["4: there's already a group A", "5: 'b' is missing: no group has that name"]
 }
+
+test "a round that's stopped keeps its order, and loses the notes of later speeches" {
+  whole = linked("1AR.1 ^2AC.1:\n2AC.1 >1NC.1:\n1NC.1:\n1NC.2:")
+  for speech, count in [0, 2, 3, 3, 3, 4, 4, 4] {
+    so_far = stop_after(whole, speech)
+    expect so_far.notes == whole.notes[..count] and so_far.order.speeches == whole.order.speeches
+    expect so_far.is_given(speech) and not so_far.is_given(speech + 1)
+    expect whole.is_given(speech)
+  }
+}

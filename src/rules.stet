@@ -116,6 +116,11 @@ pub spec fn is_covered_in(graph: Graph, turn: Turn, note: Int) -> Bool {
   }
 }
 
+// Has every speech of the turn been given?
+pub spec fn is_over(graph: Graph, turn: Turn) -> Bool {
+  if graph.through is some(last) { turn.last <= last } else { true }
+}
+
 // A link in a final speech is a new response, unless its own note carries an answer to one of the
 // target's points, and its turn as a whole answers all of them.
 pub spec fn is_new_response(graph: Graph, note: Int, target: Int) -> Bool {
