@@ -4,7 +4,7 @@ import ./graph { Graph }
 import ./order { Turn }
 import ./rules
 
-pub type Heading = dropped_by(Text) | disallowed | covered | last_word
+pub type Heading = dropped_by(Text) | disallowed | covered | pending | last_word
 
 pub type Topic =
   | repeats          // The notes that it repeats.
@@ -33,9 +33,14 @@ pub spec fn belongs(graph: Graph, note: Int, heading: Heading) -> Bool {
     :dropped_by(side) => is_allowed
       and next is some(turn)
       and not rules.is_covered_in(graph, turn, note)
+      and rules.is_over(graph, turn)
       and graph.order.speeches[turn.first].side == side
     :disallowed => any target: Size { rules.is_new_response(graph, note, target) }
     :covered => is_allowed and next is some(turn) and rules.is_covered_in(graph, turn, note)
+    :pending => is_allowed
+      and next is some(turn)
+      and not rules.is_covered_in(graph, turn, note)
+      and not rules.is_over(graph, turn)
     :last_word => is_allowed and next is none
   }
 }
@@ -49,6 +54,8 @@ pub spec fn is_named(graph: Graph, note: Int, topic: Topic, other: Size) -> Bool
 
   turn = graph.order.next_turn(graph.notes[note].speech) else return false
   is_covered = rules.is_covered_in(graph, turn, note)
+  if not is_covered and not rules.is_over(graph, turn) { return false }
+
   is_timely = rules.replies_in(graph, turn, other, note)
   is_missed = rules.makes(graph, note, other) and not rules.is_answered_in(graph, turn, note, other)
   match topic {
@@ -93,13 +100,15 @@ pub spec fn is_right(graph: Graph, heading: Heading, entry: Entry) -> Bool {
       }
 }
 
-// Does the outline have each heading once, with just what belongs under it?
+// Does the outline have each heading once, with just what belongs under it? The one for pending
+// notes is only there if the round was stopped.
 pub spec fn is_true_to(graph: Graph, sections: [Section]) -> Bool {
   (every speech in graph.order.speeches {
     any section in sections { section.heading is :dropped_by(side) and side == speech.side }
   })
     and (any section in sections { section.heading is :disallowed })
     and (any section in sections { section.heading is :covered })
+    and (any section in sections { section.heading is :pending }) == (graph.through is not none)
     and (any section in sections { section.heading is :last_word })
     and every at, section in sections {
       is_complete(graph, section)
@@ -124,10 +133,12 @@ pub fn of(graph: Graph) -> List<Section> {
 
   sections.push(section(graph, findings, :disallowed))
   sections.push(section(graph, findings, :covered))
+  if graph.through is not none { sections.push(section(graph, findings, :pending)) }
   sections.push(section(graph, findings, :last_word))
   prove sections[sides.size].heading is :disallowed
     and sections[sides.size + 1].heading is :covered
-    and sections[sides.size + 2].heading is :last_word
+    and (graph.through is none or sections[sides.size + 2].heading is :pending)
+    and sections[sections.size - 1].heading is :last_word
   sections
 }
 
@@ -165,6 +176,7 @@ fn is_under(graph: Graph, note: Size, finding: Finding, heading: Heading) -> Boo
     :dropped_by(side) => finding.verdict is :dropped(turn) and graph.order.side(turn.first) == side
     :disallowed => not finding.disallowed.is_empty()
     :covered => finding.verdict is :covered
+    :pending => finding.verdict is :pending(_)
     :last_word => finding.verdict is :last_word
   }
 }

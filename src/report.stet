@@ -25,12 +25,13 @@ pub fn render_ballot(graph: Graph, sections: [ballot.Section]) -> Text {
 fn overview(graph: Graph) -> Text {
   speeches = graph.order.speeches
   var text = "Order: {speeches.map(speech => speech.name).join(" ")}\n"
+  if graph.through is some(last) { text.add("Through: {speeches[last].name}\n") }
 
   // An unfinished flow would otherwise look like a string of drops, with no hint of the cause.
   noted = Set.of(graph.notes.map(note => note.speech))
   var silent = List<Str>()
   for at, speech in speeches {
-    if not noted.has(at) { silent.push(speech.name) }
+    if graph.is_given(at) and not noted.has(at) { silent.push(speech.name) }
   }
 
   if not silent.is_empty() {
@@ -60,6 +61,7 @@ fn heading(kind: Heading) -> Text {
     :dropped_by(side) => "Dropped by {side}"
     :disallowed => "Disallowed"
     :covered => "Covered"
+    :pending => "Still to answer"
     :last_word => "No speech left to answer"
   }
 }

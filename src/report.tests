@@ -20,3 +20,27 @@ test "a remark names just the notes that it stands for, unless it excuses only i
     }
   }
 }
+
+test "a round that was stopped says where, and lists what's still to answer" {
+  whole = graph.link(notation.parse("order: ld\n1NC.1: Growth\n2NR.1 ^1NC.1: Extend growth"))
+  so_far = graph.stop_after(whole, 1)
+  expect render(so_far, outline.of(so_far)) == """
+    Order: 1AC 1NC 1AR 2NR 2AR
+    Through: 1NC
+    No notes, so taken as silent: 1AC
+
+    Dropped by aff: 0
+
+    Dropped by neg: 0
+
+    Disallowed: 0
+
+    Covered: 0
+
+    Still to answer: 1
+      1NC.1  Growth
+
+    No speech left to answer: 0
+
+    """
+}
