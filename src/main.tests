@@ -1246,6 +1246,27 @@ test "the model's rounds reach every kind of link and remark" {
   }
 }
 
+test "the report through each speech matches the model's, and names no later note" (seed: u64) {
+  var rng = random.new(seed)
+  made_up = model.make_round(edit rng)
+  file = made_up.file(edit rng)
+  for speech in 0..made_up.speech_count() {
+    output = report_on(file, through: "s{speech}")
+    expect output == made_up.so_far(speech).report()
+    for later in speech + 1..made_up.speech_count() { expect not output.contains("S{later}.") }
+  }
+}
+
+test "through the last speech, it's the usual report with a line and an empty section" (seed: u64) {
+  var rng = random.new(seed)
+  made_up = model.make_round(edit rng)
+  file = made_up.file(edit rng)
+  last = "S{made_up.speech_count() - 1}"
+  (order, some(rest)) = report_on(file).cut('\n') else panic("a report has several lines")
+  sections = rest.replace("\nNo speech left", "\nStill to answer: 0\n\nNo speech left")
+  expect report_on(file, through: last) == "{order}\nThrough: {last}\n{sections}"
+}
+
 test "the whole ballot matches the model's" (seed: u64) {
   var rng = random.new(seed)
   made_up = model.make_round(edit rng)

@@ -5,7 +5,7 @@ import random
 // A note. Its links are positions in `Round.notes`, which is in speaking order.
 data Jotting { speech: Int, number: Int, text: Text, answers: List<Int>, repeats: List<Int> }
 
-pub type Round { sides: List<Text>, notes: List<Jotting> }
+pub type Round { sides: List<Text>, notes: List<Jotting>, through: Int? = none }
 
 // Some of these look like codes, comments or headings, but none is one.
 const texts: List<Text> = ["", "plan", "order: ld", "#1, see S0.1", ">50% of café ^ > S0 > g3"]
@@ -42,6 +42,15 @@ pub fn make_round(edit rng: random.Rng) -> Round {
 
   round
 }
+
+pub fn Round.speech_count(self) -> Int { @sides.size }
+
+// The round as it stood when a speech ended.
+pub fn Round.so_far(self, through: Int) -> Round {
+  Round { sides: @sides, notes: @notes.filter(note => note.speech <= through), through }
+}
+
+fn Round.is_to_come(self, speech: Int) -> Bool { @through is some(through) and through < speech }
 
 // The lines are shuffled, and each is written in one of the ways that mean the same.
 pub fn Round.lines(self, edit rng: random.Rng) -> List<Text> {
@@ -247,6 +256,7 @@ fn Round.describe(self, at: Int) -> (List<Text>, List<Text>) {
 
   chance = @chance(at)
   if chance.is_empty() { return (headings + ["No speech left to answer"], remarks) }
+  if chance.all(speech => @is_to_come(speech)) { return (headings + ["Still to answer"], remarks) }
 
   points = @select(point => @says(at, point))
   replies = @select(other => points.any(point => @meets(other, at, point)))
@@ -259,6 +269,9 @@ fn Round.describe(self, at: Int) -> (List<Text>, List<Text>) {
 
     return (headings + ["Covered"], remarks + ["covered by {by.join(", ")}"])
   }
+
+  // The ticket would call this a drop, but a turn that's half given hasn't been passed up.
+  if chance.any(speech => @is_to_come(speech)) { return (headings + ["Still to answer"], remarks) }
 
   if not timely.is_empty() {
     remarks.push("answered only in part by {@codes(timely)}")
@@ -288,7 +301,10 @@ fn Round.describe(self, at: Int) -> (List<Text>, List<Text>) {
 fn Round.overview(self) -> Text {
   speeches = List.filled_by(@sides.size, speech => speech)
   var text = "Order: {speeches.map(speech => "S{speech}").join(" ")}\n"
-  silent = speeches.filter(speech => @notes.all(note => note.speech != speech))
+  if @through is some(through) { text.add("Through: S{through}\n") }
+
+  given = speeches.filter(speech => not @is_to_come(speech))
+  silent = given.filter(speech => @notes.all(note => note.speech != speech))
   if not silent.is_empty() {
     text.add("No notes, so taken as silent: {silent.map(speech => "S{speech}").join(" ")}\n")
   }
@@ -300,7 +316,10 @@ pub fn Round.report(self) -> Text {
   var text = @overview()
   described = List.filled_by(@notes.size, at => @describe(at))
   drops: List<Text> = ["Dropped by pro", "Dropped by con"]
-  for heading in drops + ["Disallowed", "Covered", "No speech left to answer"] {
+  others: List<Text> = ["Disallowed", "Covered", "Still to answer", "No speech left to answer"]
+  for heading in drops + others {
+    if heading == "Still to answer" and @through is none { continue }
+
     listed = @select(at => described[at].0.has(heading))
     text.add("\n{heading}: {listed.size}\n")
     indent = if drops.has(heading) { "    " } else { "  " }
