@@ -62,6 +62,29 @@ Covered: 209998
 No speech left to answer: 35000
 END
 
+# Half way through the block, neg may still answer that point in the 1NR.
+"$PROGRAM" --through 2NC round > out
+grep '^[A-Z].*: [0-9]*$' out > totals
+diff - totals <<END
+Dropped by aff: 0
+Dropped by neg: 0
+Disallowed: 0
+Covered: 104999
+Still to answer: 35001
+No speech left to answer: 0
+END
+
+"$PROGRAM" --through 2NR round > out
+grep '^[A-Z].*: [0-9]*$' out > totals
+diff - totals <<END
+Dropped by aff: 0
+Dropped by neg: 2
+Disallowed: 1
+Covered: 174998
+Still to answer: 35000
+No speech left to answer: 0
+END
+
 # Nothing is answered, so every point is on the ballot. Aff keeps its case, and neg lets go of
 # every second point.
 awk 'BEGIN {
