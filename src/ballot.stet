@@ -47,6 +47,7 @@ pub spec fn is_true_to(graph: Graph, sections: [Section]) -> Bool {
 }
 
 pub fn of(graph: Graph) -> List<Section> {
+  proved require graph.through is none  // A ballot needs a finished round.
   claim is_true_to(graph, result)
 
   histories = history.of_dropped_points(graph)

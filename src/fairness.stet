@@ -86,6 +86,16 @@ pub proof fn nothing_is_covered_by_nobody(graph: Graph, note: Size, finding: Fin
   every_note_makes_a_point(graph, note)
 }
 
+// Is the note dropped in the turn or, if the round was stopped before that was over, pending there?
+// This is what the claims below mean when they say that a note is dropped.
+spec fn is_dropped_once_over(graph: Graph, turn: Turn, finding: Finding) -> Bool {
+  if rules.is_over(graph, turn) {
+    finding.verdict == :dropped(turn)
+  } else {
+    finding.verdict == :pending(turn)
+  }
+}
+
 // A new point is dropped in the other side's next turn if no link from that turn names it, or only
 // one from a final speech does. Answers to its neighbors don't matter, and nor does anything that's
 // said later. But it mustn't be repeated before that turn, since the repeat could be answered.
@@ -101,7 +111,7 @@ pub proof fn a_point_left_out_is_dropped(graph: Graph, point: Size, turn: Turn, 
     if note.answers.has(point) { note.speech > turn.last or rules.is_final(graph, at) }
   }
 
-  claim finding.verdict == :dropped(turn) and finding.timely.is_empty()
+  claim is_dropped_once_over(graph, turn, finding) and finding.timely.is_empty()
 
   prove every at, note in graph.notes {
     if note.speech <= turn.last { not rules.answers(graph, at, point, point) }
@@ -159,7 +169,7 @@ pub proof fn old_answers_dont_cover_a_new_one(
     }
   }
 
-  claim finding.verdict == :dropped(turn) and finding.missed.has(note)
+  claim is_dropped_once_over(graph, turn, finding) and finding.missed.has(note)
 
   prove every at, reply in graph.notes {
     if reply.speech <= turn.last { not rules.answers(graph, at, note, note) }
@@ -214,7 +224,7 @@ pub proof fn a_neighbor_left_out_is_dropped(
     if turn.first <= answer.speech <= turn.last { leaves_out(graph, at, note) }
   }
 
-  claim finding.verdict is :disallowed or finding.verdict == :dropped(turn)
+  claim finding.verdict is :disallowed or is_dropped_once_over(graph, turn, finding)
 
   nothing_is_covered_by_nobody(graph, note, finding)
   if finding.timely.first() is some(answer) and finding.verdict is :covered {
@@ -265,7 +275,7 @@ pub proof fn a_shared_point_left_out_is_dropped(
   }
 
   claim finding.verdict is :disallowed
-    or (finding.verdict == :dropped(turn) and finding.missed.has(point))
+    or (is_dropped_once_over(graph, turn, finding) and finding.missed.has(point))
 
   prove every at, answer in graph.notes {
     if turn.first <= answer.speech <= turn.last { not rules.answers(graph, at, note, point) }
@@ -545,7 +555,7 @@ pub proof fn a_drop_on_the_ballot_is_in_the_report(
   sections: [Section],
 ) {
   require history.is_right(graph, listed) and listed.dropped_in.has(turn)
-  require outline.is_true_to(graph, sections)
+  require graph.through is none and outline.is_true_to(graph, sections)
   claim any section in sections {
     section.heading is :dropped_by(side)
       and side != graph.order.speeches[graph.notes[listed.point].speech].side
