@@ -359,6 +359,71 @@ pub proof fn no_note_has_two_verdicts(graph: Graph, note: Size, one: Heading, ot
     or ((one is :disallowed or other is :disallowed) and not graph.notes[note].repeats.is_empty())
 }
 
+// A round that was stopped lists every note that had been made by then, and no other. Nor does any
+// remark name a later note.
+pub proof fn just_the_notes_so_far_appear(
+  whole: Graph,
+  speech: Size,
+  so_far: Graph,
+  sections: [Section],
+  note: Size,
+) {
+  require graph.is_stopped_after(whole, speech, so_far) and outline.is_true_to(so_far, sections)
+
+  spec is_made = note < whole.notes.size and whole.notes[note].speech <= speech
+  claim is_made == any section in sections {
+    any entry in section.entries { entry.note == note }
+  }
+
+  claim every section in sections {
+    every entry in section.entries {
+      every remark in entry.remarks {
+        if remark.notes.has(note) { is_made }
+      }
+    }
+  }
+
+  prove is_made == (note < so_far.notes.size)
+  if is_made {
+    every_note_is_listed(so_far, sections, note)
+  } else {
+    prove every owner: Size {
+      every topic: outline.Topic { not outline.is_named(so_far, owner, topic, note) }
+    }
+  }
+}
+
+// Nobody is charged with a drop while they have a speech of that turn still to give.
+pub proof fn no_drop_is_in_a_speech_to_come(graph: Graph, section: Section, entry: outline.Entry) {
+  require outline.is_complete(graph, section) and section.entries.has(entry)
+  claim if section.heading is :dropped_by(_) and graph.through is some(last) {
+    entry.dropped_in is some(turn) and turn.last <= last
+  }
+
+  prove outline.is_right(graph, section.heading, entry)
+    and outline.belongs(graph, entry.note, section.heading)
+}
+
+// If the other side hasn't spoken since a note was made, and has a speech to come, the note is
+// still to answer, unless it's only a disallowed response.
+pub proof fn a_note_waits_for_the_other_side(graph: Graph, note: Size, last: Size) {
+  require note < graph.notes.size and graph.through == last
+
+  spec speeches = graph.order.speeches
+  spec side = speeches[graph.notes[note].speech].side
+
+  require every since in graph.notes[note].speech..=last { speeches[since].side == side }
+
+  claim outline.belongs(graph, note, :pending)
+    == (not rules.is_disallowed(graph, note)
+      and any later in last + 1..speeches.size { speeches[later].side != side })
+
+  every_note_makes_a_point(graph, note)
+  turn = graph.order.next_turn(graph.notes[note].speech) else return
+  prove turn.first > last and speeches[turn.first].side != side
+  prove not rules.is_covered_in(graph, turn, note)
+}
+
 // Do the answer's links leave the note out, and name a neighbor that shares a point with it?
 spec fn picks_a_neighbor(graph: Graph, answer: Int, note: Int) -> Bool {
   any point: Size {
