@@ -399,9 +399,6 @@ pub proof fn no_drop_is_in_a_speech_to_come(graph: Graph, section: Section, entr
   claim if section.heading is :dropped_by(_) and graph.through is some(last) {
     entry.dropped_in is some(turn) and turn.last <= last
   }
-
-  prove outline.is_right(graph, section.heading, entry)
-    and outline.belongs(graph, entry.note, section.heading)
 }
 
 // If the other side hasn't spoken since a note was made, and has a speech to come, the note is
@@ -421,7 +418,6 @@ pub proof fn a_note_waits_for_the_other_side(graph: Graph, note: Size, last: Siz
   every_note_makes_a_point(graph, note)
   turn = graph.order.next_turn(graph.notes[note].speech) else return
   prove turn.first > last and speeches[turn.first].side != side
-  prove not rules.is_covered_in(graph, turn, note)
 }
 
 // Do the answer's links leave the note out, and name a neighbor that shares a point with it?

@@ -50,8 +50,6 @@ proof fn the_flags_are_the_same(
   require graph.is_stopped_after(whole, speech, so_far) and note < so_far.notes.size
   claim rules.is_new_response(so_far, note, target) == rules.is_new_response(whole, note, target)
 
-  prove rules.is_final(so_far, note) == rules.is_final(whole, note)
-
   if not rules.is_final(whole, note) or not whole.notes[note].answers.has(target) { return }
 
   turn = whole.order.turn_of(whole.notes[note].speech)
@@ -111,7 +109,6 @@ proof fn the_answers_are_the_same(
     the_points_are_the_same(whole, speech, so_far, other, point)
   }
 
-  prove rules.is_final(so_far, reply) == rules.is_final(whole, reply)
   prove rules.passes_over(so_far, reply, note, point)
     == rules.passes_over(whole, reply, note, point)
   prove every other in whole.notes[reply].repeats {
@@ -132,7 +129,6 @@ proof fn the_points_are_the_same(
   decreases note
   claim rules.makes(so_far, note, point) == rules.makes(whole, note, point)
 
-  prove rules.has_own_point(so_far, note) == rules.has_own_point(whole, note)
   prove every other in whole.notes[note].repeats {
     rules.makes(so_far, other, point) == rules.makes(whole, other, point)
   } by {
