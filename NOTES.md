@@ -21,9 +21,9 @@
 - Speeches in a row by one side are one turn, so the 2NC and the 1NR may share out the 2AC's points.
 - A group may be a list of points in a link, or have a name.
 - Every speech in the order is taken to have been given, or with `--through`, every one up to that speech. One with no notes drops all that it had to answer, and the report names it at the top.
-- With `--through`, a note that isn't covered is still to answer until the other side's next turn is over. Its only remarks are what it repeats and what's disallowed, even if it has been answered in part.
+- A note that's still to answer has no remarks but what it repeats and what's disallowed, even if half of a turn has answered it in part.
 - With `--through`, the whole order still decides which speeches are final, and which repeats make a point of their own.
-- With `--through`, the whole file is still checked, so an error in a later speech gets no report. The flow's errors come before an unknown speech, and `--through` with `--ballot` is refused before the file is read.
+- A flow's errors come before an unknown `--through` speech, and `--through` with `--ballot` is refused before the file is read.
 - A side with only one speech can't respond at all, since that speech is its final one.
 - A point with no links is allowed in a final speech. Only responses are disallowed there.
 - A note that repeats a point and adds a disallowed response is listed twice: under Disallowed, and under the verdict on what it repeats.

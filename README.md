@@ -5,6 +5,7 @@ Reads a debate flow, links its notes into an argument graph, and reports what ea
     stet build                           # writes tmp/main
     tmp/main examples/carbon-tax.flow    # with no file, it reads standard input
     tmp/main --ballot FILE               # just the drops that decide the round
+    tmp/main --through 2AC FILE          # the round as it stood when the 2AC ended
 
 That flow is
 
@@ -83,6 +84,38 @@ A note is one line: its codes, a colon, and any text. Lines can be in any order,
 - **Final speeches.** In a side's last speech, a note answers only what it carries forward with `^`. A `>` link there is allowed if its own note carries an answer to at least one of the target's points, and its turn as a whole answers all of them. Any other response is disallowed: it covers nothing, and is owed no answer. That includes a response to a point that was new in the speech just before.
 - **Errors.** A link to a point that's missing, later, in the same speech or on the wrong side is an error, and so is one that's written after the colon. Errors go to standard error as `FILE:LINE: message`, and there's then no report.
 
+## The round so far
+Between speeches, or to replay a round, `--through SPEECH` reports the round as it stood when that speech ended. For the flow above, `--through 1NC` gives
+
+```
+Order: 1AC 1NC 1AR 2NR 2AR
+Through: 1NC
+
+Dropped by aff: 0
+
+Dropped by neg: 1
+  in 1NC
+    1AC.3  Cleaner air saves lives
+
+Disallowed: 0
+
+Covered: 2
+  1AC.1  A carbon tax cuts emissions
+      covered by 1NC.1 (grouped)
+  1AC.2  Its revenue funds rebates
+      covered by 1NC.1 (grouped)
+
+Still to answer: 2
+  1NC.1  Industry just moves abroad
+  1NC.2  Energy prices hurt the poor
+
+No speech left to answer: 0
+```
+
+- **Later notes** aren't listed and answer nothing, and their speeches aren't called silent. An error in one is still an error.
+- **Still to answer** has each note that the other side has yet to answer, in a turn that's to come or only half given. So through the 2NC, a 2AC note is either covered or still to answer, since the 1NR may take it. A note that's only a disallowed response stays under "Disallowed".
+- The speech's name ignores case. One that isn't in the order is a wrong option, and so is `--through` with `--ballot`, since a ballot needs a finished round.
+
 ## The ballot
 A judge only counts a drop if the point is extended to the end. `--ballot` prints a ballot in place of the report, which lists each dropped point once, under the note that first made it. For the flow above, that's
 
@@ -125,9 +158,9 @@ The proofs begin with the notes, groups and order as they were read from the fil
 
 **Proved of the links** (src/references.stet has the terms, and src/faults.stet a second wording):
 - The graph has each of the flow's notes once, in speaking order, with its own text. A note's links go to exactly the notes that its codes, ranges and groups name: no member is lost, and no neighbor is taken in.
-- A flow that was read is refused exactly when it has a mistake: a link to a point that's missing, later, in the same speech or on the wrong side, a group that's missing or has a missing member, a note in an unknown speech, or a code or group name that's used twice. Then there's at least one error, no report is printed, and the exit code is 1. For any other, the report or the ballot is all that's printed and the exit code is 0, unless the write fails.
+- A flow that was read is refused exactly when it has a mistake: a link to a point that's missing, later, in the same speech or on the wrong side, a group that's missing or has a missing member, a note in an unknown speech, or a code or group name that's used twice. Then there's at least one error, no report is printed, and the exit code is 1. For any other, the report or the ballot is all that's printed and the exit code is 0, unless the write fails. The exception is a `--through` speech that isn't in the order, which gets no report and exit code 2.
 
-**Proved of the verdicts** (src/rules.stet has the terms, and src/fairness.stet what must never happen):
+**Proved of the verdicts** (src/rules.stet has the terms, and src/fairness.stet what must never happen). With `--through`, a note that these call dropped is still to answer instead, if that turn isn't over:
 - Unless a note is disallowed itself, it's dropped exactly when the other side's next turn leaves one of its points unanswered.
 - A note that's linked to as an answer from that turn, alone or in a group and outside a final speech, is covered by that very answer, unless it's disallowed itself.
 - A note that repeats nothing and has no such link is dropped in that turn, whatever is said to its neighbors or in later speeches. This leaves out one that's disallowed, and one that's repeated before that turn, since answering the repeat covers it.
@@ -144,6 +177,12 @@ The proofs begin with the notes, groups and order as they were read from the fil
 - A drop is listed under the side that made it, with the turn that it passed up.
 - "Covered by" names exactly the notes that answered it in that turn, and there's always one. "Answered later by" names exactly those that came after that turn and answered a point that it had left unanswered. The other remarks also appear exactly when they should, and stand for exactly the right notes.
 
+**Proved of the round so far** (src/fairness.stet and src/replay.stet):
+- Every note up to that speech is listed under its one verdict, as above. No later note is listed, or named in a remark.
+- A note is still to answer exactly when it isn't covered or only disallowed, and the other side's next turn isn't over. That includes each such note since which they haven't spoken, if they have a speech to come. No drop is charged to a turn that isn't over.
+- Any other note has the verdict that it has in the whole round, and every note has the same flags.
+- Without `--through`, no note is left out, and there's no "Still to answer" section.
+
 **Proved of the ballot** (src/ballot.stet and src/history.stet, with the terms in src/rules.stet):
 - A point stands for its side exactly when the other side dropped it, having had a chance for a new response, and its own side kept it to the end. Any other dropped point is let go or too late, as above. Each is listed once, in speaking order, and no other point is listed.
 - Each remark stands for exactly the right turns or notes.
@@ -154,8 +193,9 @@ The proofs begin with the notes, groups and order as they were read from the fil
 **Only tested:**
 - Reading the file: its lines, codes and speaking order, which spellings count as one name, and catching a link after the colon or an unusual line break.
 - Each error's wording and line, and which mistakes are reported when there are several. One can hide another until it's mended.
-- That `--ballot` chooses the ballot.
-- Turning either outline into text and printing it. That includes the counts, the "in 1NC" lines, the "(grouped)" mark, and the order of the headings and of the remarks and their codes.
+- That `--ballot` chooses the ballot, that `--through` passes on its speech, and that the two together exit with 2.
+- That the report through the last speech has the usual report's remarks.
+- Turning either outline into text and printing it. That includes the `Through:` line, the silent speeches, the counts, the "in 1NC" lines, the "(grouped)" mark, and the order of the headings and of the remarks and their codes.
 - That shuffling the file's lines changes nothing, and that no input crashes the program. Some positions in lists are checked at run time, where a bug would stop it with exit code 101.
 
-Whole reports, ballots and errors are compared with a separate, plain model on generated rounds, which are shuffled and use the notation's different forms. A script runs the report and the ballot on an LD flow and on policy flows, each of about 250,000 notes.
+Whole reports, ballots and errors, and the report through each speech, are compared with a separate, plain model on generated rounds, which are shuffled and use the notation's different forms. A script runs the report and the ballot on an LD flow and on policy flows, each of about 250,000 notes, and `--through` on one of them.
