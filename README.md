@@ -154,32 +154,46 @@ It exits with 0 after a report or a ballot, 1 for errors in the flow, 2 for a wr
 Time and memory grow in step with the number of notes, unless thousands of them share points. If 4,000 notes each repeat the same 4,000 points, it takes about 4 s and 1.1 GB. If two sides go on extending and answering one argument, each speech adds a point to it, so 500 speeches take 1 s and 2,000 take two or three minutes. The ballot takes about as long as the report on a large flow, and less on those two.
 
 ## What's checked
-The proofs begin with the notes, groups and order as they were read from the file. They end with the outline of the report or the ballot: its headings, the notes under each, and the notes that each remark names. They cover every flow on which the program finishes.
+The proofs begin once the notes, groups and order have been read from the file. They end with the *outline* of the report or the ballot: its headings, the notes under each, and the notes that each remark names. They don't show that the program finishes, or how soon. Every rule goes by a note's links, so a new argument that's only in its text isn't noticed.
 
-**Proved of the links** (src/references.stet has the terms, and src/faults.stet a second wording):
+**Proved of the links** (src/references.stet and src/faults.stet):
 - The graph has each of the flow's notes once, in speaking order, with its own text. A note's links go to exactly the notes that its codes, ranges and groups name: no member is lost, and no neighbor is taken in.
-- A flow that was read is refused exactly when it has a mistake: a link to a point that's missing, later, in the same speech or on the wrong side, a group that's missing or has a missing member, a note in an unknown speech, or a code or group name that's used twice. Then there's at least one error, no report is printed, and the exit code is 1. For any other, the report or the ballot is all that's printed and the exit code is 0, unless the write fails. The exception is a `--through` speech that isn't in the order, which gets no report and exit code 2.
+- A flow that was read is refused exactly when it has one of these mistakes:
+  - a link to a point that's missing, later, in the same speech or on the wrong side
+  - a group that's missing or has a missing member
+  - a note in an unknown speech
+  - two notes with one code, or two groups with one name
+- A refused flow gets no report, and exit code 1. A `--through` speech that isn't in the order gets no report, and exit code 2. Otherwise standard output holds just the report or the ballot, and the exit code is 0 unless the write fails.
 
-**Proved of the verdicts** (src/rules.stet has the terms, and src/fairness.stet what must never happen). With `--through`, a note that these call dropped is still to answer instead, if that turn isn't over:
-- Unless a note is disallowed itself, it's dropped exactly when the other side's next turn leaves one of its points unanswered.
-- A note that's linked to as an answer from that turn, alone or in a group and outside a final speech, is covered by that very answer, unless it's disallowed itself.
-- A note that repeats nothing and has no such link is dropped in that turn, whatever is said to its neighbors or in later speeches. This leaves out one that's disallowed, and one that's repeated before that turn, since answering the repeat covers it.
-- A note that answers something, outside a final speech and while the other side has two speeches left, is dropped if the next turn only repeats old answers or links to other notes from its speech or before.
-- A note that repeats nothing, and links only to a note's neighbors in its speech, never counts as an answer to it, whatever they repeat. If the whole turn is like that, the note is dropped, unless it's disallowed.
-- An answer gets no credit for a note that it leaves out, if it names a neighbor that makes all of that note's points, unless it carries a link to that note. If every note of the next turn leaves a note out, and names a neighbor that shares a given point with it, that point is left unanswered and the note is dropped, unless it's disallowed.
-- A note with no `>` links, or in a final speech, answers only what a note that it repeats did. So each point of a covered note was answered outside a final speech, and repeating timely answers never makes a late one.
-- Exactly the new responses in final speeches are flagged. A final speech's link to a note that's due in its turn and not disallowed is let through exactly when that note is covered with this answer's help. A note in a final speech that carries nothing forward has every link flagged, and counts as an answer to nothing. Whatever a final speech does respond to, its side had already named in an earlier speech.
-- A flagged link never turns a drop into a cover: a covered note would still be covered if any or all of the flagged links were struck out (src/flags.stet).
-- An answer that's carried forward, even into a final speech, isn't flagged for the note that it answered. Nor is it flagged for a repeat of just that note, and it covers that repeat if it comes in the next turn. Unless the answer links to the repeat itself, that leaves out two cases. The repeat may have a point of its own, and then no other point is left unanswered. Or the answer or its carrier may leave the repeat out for a neighbor that shares a point with it.
+**Proved of drops and covers** (src/rules.stet and src/fairness.stet). "The next turn" is the other side's. These rules leave aside a note that's only a disallowed response, which is neither dropped nor covered. With `--through`, read "still to answer" for "dropped" until that turn is over.
+- A note is dropped exactly when the next turn leaves one of its points unanswered.
+- A `>` link from the next turn, outside a final speech, covers every note that it names, alone or in a group.
+- A note that repeats nothing and gets no such link is dropped, whatever is said to its neighbors or in later speeches. The exception is one that's repeated before the next turn, since answering the repeat covers it.
+- Old answers don't cover a new one. A note with a `>` link is dropped if the next turn only repeats old answers, or links to other notes from that note's speech or before. This holds outside a final speech, while the other side has two speeches left.
+- A note with no `>` links answers only what the notes that it repeats did. So repeating a timely answer never makes a late one.
+
+**Proved of a note that an answer leaves out**, on the same terms. Its neighbors are the other notes of its speech.
+- An answer that repeats nothing, and links only to the note's neighbors, never counts for the note. If the whole next turn is like that, the note is dropped.
+- Nor does an answer count if it names a neighbor that makes all of the note's points, unless it carries forward a link to the note itself.
+- If every note of the next turn leaves the note out, and names a neighbor that shares one particular point with it, that point is left unanswered and the note is dropped.
+
+**Proved of final speeches** (src/fairness.stet and src/flags.stet):
+- A link is flagged exactly when "Final speeches" above disallows it. So a link to a note from the turn just before is allowed exactly when that note is covered with this answer's help, unless that note is itself only a disallowed response.
+- A note in a final speech answers only what the notes that it repeats did. If it repeats none, all of its links are flagged.
+- A final speech rescues nothing: each point of a covered note was answered outside a final speech, though perhaps for an earlier note that made it.
+- A flagged link never turns a drop into a cover: a covered note would still be covered if any or all of the flagged links were struck out.
+- An answer can be carried forward, even into a final speech. Say that `1NC.1 >1AC.1` is followed by `1AR.1 ^1AC.1` and, in the next turn, `2NR.1 ^1NC.1`. Then 2NR.1 is never flagged for a link to 1AC.1. It also covers 1AR.1, and may link to it, provided that:
+  - 1AR.1 repeats nothing else, and makes no point of its own
+  - neither 1NC.1 nor 2NR.1 leaves 1AR.1 out for a neighbor that shares a point with it
 
 **Proved of the report's outline** (src/outline.stet):
 - Every note is listed once under its verdict. The only second listing is under Disallowed, for a repeat that adds a new response.
-- A drop is listed under the side that made it, with the turn that it passed up.
-- "Covered by" names exactly the notes that answered it in that turn, and there's always one. "Answered later by" names exactly those that came after that turn and answered a point that it had left unanswered. The other remarks also appear exactly when they should, and stand for exactly the right notes.
+- A drop is listed under the side that failed to answer, with the turn that it passed up.
+- "Covered by" names exactly the notes that answered in the next turn, and there's always one. "Answered later by" names exactly those that came after that turn and answered a point that it had left unanswered. The other remarks also appear exactly when they should, and stand for exactly the right notes.
 
 **Proved of the round so far** (src/fairness.stet and src/replay.stet):
-- Every note up to that speech is listed under its one verdict, as above. No later note is listed, or named in a remark.
-- A note is still to answer exactly when it isn't covered or only disallowed, and the other side's next turn isn't over. That includes each such note since which they haven't spoken, if they have a speech to come. No drop is charged to a turn that isn't over.
+- Every note up to the `--through` speech is listed under its one verdict, as above. No later note is listed, or named in a remark.
+- A note is still to answer exactly when the other side's next turn is yet to come or to finish, and the note is neither covered nor only a disallowed response. It's never covered before they speak, or dropped before their turn is over.
 - Any other note has the verdict that it has in the whole round, and every note has the same flags.
 - Without `--through`, no note is left out, and there's no "Still to answer" section.
 
@@ -187,12 +201,12 @@ The proofs begin with the notes, groups and order as they were read from the fil
 - A point stands for its side exactly when the other side dropped it, having had a chance for a new response, and its own side kept it to the end. Any other dropped point is let go or too late, as above. Each is listed once, in speaking order, and no other point is listed.
 - Each remark stands for exactly the right turns or notes.
 - Every drop on the ballot is a drop in the report, by the same side in the same turn, of a note that makes that point.
-- A point isn't dropped in a turn that links to any note that makes it, outside a final speech.
+- A turn doesn't drop a point if it has a `>` link, outside a final speech, to any note that makes the point.
 - Striking out flagged links changes none of the ballot's drops, except that a note that's left with no links becomes a point.
 
 **Only tested:**
 - Reading the file: its lines, codes and speaking order, which spellings count as one name, and catching a link after the colon or an unusual line break.
-- Each error's wording and line, and which mistakes are reported when there are several. One can hide another until it's mended.
+- Printing the errors, each one's wording and line, and which mistakes are reported when there are several. One can hide another until it's mended.
 - That `--ballot` chooses the ballot, that `--through` passes on its speech, and that the two together exit with 2.
 - That the report through the last speech has the usual report's remarks.
 - Turning either outline into text and printing it. That includes the `Through:` line, the silent speeches, the counts, the "in 1NC" lines, the "(grouped)" mark, and the order of the headings and of the remarks and their codes.
