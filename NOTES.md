@@ -15,6 +15,7 @@
 9. On the ballot, a point stands exactly when the other side dropped it, having had a chance for a new response, and its own side kept it to the end.
 10. Every drop on the ballot is a drop in the report, by the same side in the same turn.
 11. With `--through`, every note up to that speech is listed with one verdict, and no later note appears anywhere in the report. Without it, rule 6 covers the whole flow, and the report has no `Through:` line or "Still to answer".
+12. What README.md's rule takes for a link after the colon always gets an error, and no report.
 
 ## Other rules
 - A final speech may not answer a point that was new just before it. The point counts as dropped, and the report says that no new response was allowed.
@@ -33,7 +34,7 @@
 - An answer is marked "(grouped)" if its own `>` links name more than one note.
 - Names of speeches, sides and groups are letters, digits and `_`, and ignore case. A mark that doesn't combine with its letter into one character is refused, so most Hindi and Thai words are. A group's name needs a letter, and its members are points and ranges, not other groups.
 - The order has exactly two sides. Notes' numbers may have gaps, but every number in a range has to exist.
-- Text after the colon is never a link, and what looks like one there is an error: a `>` or `^` before the code of one of the order's speeches or the name of one of the flow's groups, or a whole word such as `>3AC.1`. The exception is a sign between a word and a group's name, as in `warming > econ` or `tax->econ`, which is left as text.
+- In looking for a link after the colon, the invisible characters are those that Unicode calls default ignorable. Letters, digits, brackets and quotation marks may be of any script. A backtick is a quotation mark, and `<` isn't a bracket.
 - Links are only checked once every line can be read. A range or a group gets one error for each use, at its first fault. A note or a group whose own code or name is refused has its links or members checked only once that's mended.
 - A line ends with LF or CR LF. Any other line break in the middle of one, such as a lone CR or U+2028, is an error, even in a comment.
 - Other control characters from the file are shown as U+FFFD, and a tab in a note's text as a space.

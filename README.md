@@ -76,6 +76,15 @@ A note is one line: its codes, a colon, and any text. Lines can be in any order,
 | `group econ: 1AC.1-2 1AC.5` | Names a group, for `>econ` or `^econ` |
 | `# text` | A comment |
 
+### A link after the colon
+Links go before the colon. One that's written after it would be lost, and pass for a drop, so it's an error. Text can't always be told from a link, so this is the rule:
+- Invisible characters are ignored. After a `>` or `^`, so are spaces, opening brackets and quotation marks.
+- If a code in one of the order's speeches comes next, it's an error, as in `no link >(1AC.1)`.
+- If a group's name comes next, it's an error when no letter or digit comes earlier in the text, as in `-> econ`, or an opening bracket lies between the last one and the sign, as in `no link (> econ)`.
+- It's also an error if the sign touches a group's name or ends the text's first word just before one, unless it's joined to a word, `-` or `=` on its left. So `warming >econ` and `no:> econ` are refused. So are `>, 1AC.1`, and a whole word that has a link's shape, whatever its speech, such as `>3AC.1` or `^PM2.5`.
+
+The rest is text, such as `warming > econ`, `(warming) > "econ"` and `tax->econ`. **That's the rule's limit:** `no link > econ` is text too, and so is a mistyped link such as `>ecno` or `>1AC1`. They get no warning, and the point that they were meant for may be reported as dropped.
+
 ## How it's judged
 - **Drops.** A note is dropped unless the other side answers it in their next turn. Speeches in a row by one side, such as the 2NC and 1NR, are one turn. A later answer to a point that was left unanswered is shown, and the drop stands. An answer is a point too, and can be dropped.
 - **Repeats.** A repeat is the same point made again, and has to be answered again: by a link to it or to the same point in another speech, or by repeating an earlier answer. It carries forward the answers of the notes that it repeats. If it repeats several points, all of them need an answer.

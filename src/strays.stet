@@ -18,11 +18,40 @@ pub fn Names.new(order: Order?, groups: [Group]) -> Names {
 
 const signs = ascii_set(">^")
 
-// Returns the first link in a note's text, as it was written. A sign before a code is always a
-// link. One that stands between a word and a group's name is prose, as in "warming > econ".
+// Returns the words of a note's text that hold a link.
 pub fn Names.find_link(self, text: Str) -> Text? {
   if text.bytes.find_in(signs) is none { return none }
 
+  // The text is also tried as it was written, since a name may have an invisible letter.
+  visible = unicode.split_where(text, unicode.is_default_ignorable).join("")
+  @find_by_words(text) else @find_by_words(visible) else @find_by_signs(visible)
+}
+
+// A sign before a code is always a link. One before a group's name is prose if it follows a word,
+// as in "warming > econ", unless a bracket has opened since, as in "no link (> econ)".
+fn Names.find_by_signs(self, text: Str) -> Text? {
+  var follows_word = false
+  for (at, c) in unicode.char_indices(text) {
+    if unicode.is_letter(c) or unicode.is_digit(c) { follows_word = true }
+    if is_opening_bracket(c) { follows_word = false }
+    if c is not '>' | '^' { continue }
+
+    (gap, target) = unicode.split_prefix_where(text[at + 1..], next => {
+      next.is_space() or is_opening_bracket(next) or is_quotation_mark(next)
+    })
+
+    if @starts_with_code(target) or (not follows_word and @starts_with_group(target)) {
+      (_, start) = unicode.split_suffix_where(text[..at], each => not each.is_space())
+      (end, _) = unicode.split_prefix_where(target, each => not each.is_space())
+      return "{start}{c}{gap}{end}"
+    }
+  }
+
+  none
+}
+
+// Finds what's written as it would be before the colon, even after a word, as in "warming >econ".
+fn Names.find_by_words(self, text: Str) -> Text? {
   words = notation.words(text)
   for at, word in words {
     if notation.looks_like_link(word) { return word }
@@ -60,4 +89,18 @@ fn ends_in_word(text: Str) -> Bool {
   text.char_list().last() is some(c) and (is_in_name(c) or c is '-' | '=')
 }
 
-fn is_in_name(c: Char) -> Bool { c == '_' or not unicode.is_punctuation_or_symbol(c) }
+fn is_in_name(c: Char) -> Bool {
+  c == '_' or not (c.is_space() or unicode.is_punctuation_or_symbol(c))
+}
+
+fn is_opening_bracket(c: Char) -> Bool {
+  unicode.category(c) is :open_punctuation and not is_quotation_mark(c)
+}
+
+// Unicode files these quotation marks with the brackets, or with other marks.
+const other_quotation_marks = "\"'`‚„⹂\u{301d}\u{301e}\u{301f}」』﹂﹄\u{ff02}\u{ff07}\u{ff63}"
+
+fn is_quotation_mark(c: Char) -> Bool {
+  unicode.category(c) is :initial_punctuation | :final_punctuation
+    or other_quotation_marks.chars.has(c)
+}
