@@ -139,6 +139,55 @@ test "a group doesn't cover a neighbor by the old answer that it carries" {
     """
 }
 
+test "a note that a group left out isn't called grouped, though an old answer covers it" {
+  output = report_on("""
+    order: policy
+    1AC.1: Emissions
+    1AC.2: Rebates
+    1AC.3: Clean air
+    1NC.1 >1AC.1-3: Industry moves abroad
+    2AC.1 ^1AC.1: Extend emissions
+    2AC.2 ^1AC.2: Extend rebates
+    2AC.3 ^1AC.3: Extend clean air
+    2NC.1 ^1NC.1 >2AC.1-2: It still moves abroad
+    """)
+  expect output == """
+    Order: 1AC 1NC 2AC 2NC 1NR 1AR 2NR 2AR
+    No notes, so taken as silent: 1NR 1AR 2NR 2AR
+
+    Dropped by aff: 2
+      in 2AC
+        1NC.1  Industry moves abroad
+      in 1AR
+        2NC.1  It still moves abroad
+            repeats 1NC.1
+
+    Dropped by neg: 0
+
+    Disallowed: 0
+
+    Covered: 6
+      1AC.1  Emissions
+          covered by 1NC.1 (grouped)
+      1AC.2  Rebates
+          covered by 1NC.1 (grouped)
+      1AC.3  Clean air
+          covered by 1NC.1 (grouped)
+      2AC.1  Extend emissions
+          repeats 1AC.1
+          covered by 2NC.1 (grouped)
+      2AC.2  Extend rebates
+          repeats 1AC.2
+          covered by 2NC.1 (grouped)
+      2AC.3  Extend clean air
+          repeats 1AC.3
+          covered by 2NC.1
+
+    No speech left to answer: 0
+
+    """
+}
+
 test "a group in a final speech doesn't cover a neighbor either" {
   output = report_on("""
     order: ld
