@@ -264,7 +264,9 @@ fn Round.describe(self, at: Int) -> (List<Text>, List<Text>) {
   missed = points.filter(point => not timely.any(other => @meets(other, at, point)))
   if missed.is_empty() {
     by = timely.map(other => {
-      @code(other) + if @notes[other].answers.size > 1 { " (grouped)" } else { "" }
+      named = @notes[other].answers
+      is_grouped = named.has(at) and named.any(each => each != at)
+      @code(other) + if is_grouped { " (grouped)" } else { "" }
     })
 
     return (headings + ["Covered"], remarks + ["covered by {by.join(", ")}"])

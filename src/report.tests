@@ -21,6 +21,23 @@ test "a remark names just the notes that it stands for, unless it excuses only i
   }
 }
 
+test "no report shows a note as grouped by an answer whose links left it out" (seed: u64) {
+  var rng = random.new(seed)
+  round = graph.link(notation.parse(model.make_round(edit rng).file(edit rng)))
+  codes = List.filled_by(round.notes.size, at => round.code(at).text())
+  var listed = ""
+  for line in render(round, outline.of(round)).lines() {
+    words = notation.words(line)
+    for at, word in words {
+      if at == 0 and codes.has(word) { listed = word }
+      if word == "(grouped)" {
+        answer = codes.find(words[at - 1]) else panic("the mark follows a code")
+        expect round.notes[answer].answers.map(named => codes[named]).has(listed)
+      }
+    }
+  }
+}
+
 test "a round that was stopped says where, and lists what's still to answer" {
   whole = graph.link(notation.parse("order: ld\n1NC.1: Growth\n2NR.1 ^1NC.1: Extend growth"))
   so_far = graph.stop_after(whole, 1)
