@@ -16,6 +16,7 @@
 10. Every drop on the ballot is a drop in the report, by the same side in the same turn.
 11. With `--through`, every note up to that speech is listed with one verdict, and no later note appears anywhere in the report. Without it, rule 6 covers the whole flow, and the report has no `Through:` line or "Still to answer".
 12. What README.md's rule takes for a link after the colon always gets an error, and no report.
+13. A note is never shown as grouped by an answer whose links left it out.
 
 ## Other rules
 - A final speech may not answer a point that was new just before it. The point counts as dropped, and the report says that no new response was allowed.
@@ -31,7 +32,7 @@
 - Leaving a neighbor out only affects that note. If it's extended in a later speech, a repeat of the grouped answer covers the extension, as any old answer to that point does.
 - A flagged link still names its target, so that note isn't left out. What the flagged note carries can then answer it in part, but never helps to cover it.
 - On the ballot, a note with a flagged link is still listed as an answer to the points whose old answers it carries.
-- An answer is marked "(grouped)" if its own `>` links name more than one note.
+- An answer is marked "(grouped)" under a note that its own `>` links name, if they name another note too. Flagged links count.
 - Names of speeches, sides and groups are letters, digits and `_`, and ignore case. A mark that doesn't combine with its letter into one character is refused, so most Hindi and Thai words are. A group's name needs a letter, and its members are points and ranges, not other groups.
 - The order has exactly two sides. Notes' numbers may have gaps, but every number in a range has to exist.
 - In looking for a link after the colon, the invisible characters are those that Unicode calls default ignorable. Letters, digits, brackets and quotation marks may be of any script. A backtick is a quotation mark, and `<` isn't a bracket.

@@ -86,7 +86,7 @@ fn remark(graph: Graph, note: Size, said: Remark) -> Text {
   match said.topic {
     :repeats => "repeats {codes(graph, said.notes)}"
     :new_response_to => "disallowed: new response to {codes(graph, said.notes)} in a final speech"
-    :covered_by => "covered by {responses(graph, said.notes)}"
+    :covered_by => "covered by {responses(graph, note, said.notes)}"
     :in_part_by => "answered only in part by {codes(graph, said.notes)}"
     :left_unanswered => "left unanswered: {codes(graph, said.notes)}"
     :later_by => "answered later by {codes(graph, said.notes)}"
@@ -101,10 +101,12 @@ fn remark(graph: Graph, note: Size, said: Remark) -> Text {
 
 fn codes(graph: Graph, notes: [Size]) -> Text { notes.map(at => graph.code(at).text()).join(", ") }
 
-fn responses(graph: Graph, notes: [Size]) -> Text {
+// An answer may cover a note that its group leaves out, as by an old answer that it carries.
+fn responses(graph: Graph, covered: Size, notes: [Size]) -> Text {
   notes
     .map(at => {
-      if graph.notes[at].answers.size > 1 {
+      named = graph.notes[at].answers
+      if named.has(covered) and named.size > 1 {
         "{graph.code(at)} (grouped)"
       } else {
         "{graph.code(at)}"
