@@ -1200,8 +1200,54 @@ test "half of a turn drops nothing, since the other half may still answer" with 
       2AC.2  Health add-on
       2AC.3  Extend the case
           repeats 1AC.1, 1AC.2
+          answered only in part by 2NC.2
+          left unanswered: 1AC.2
       2NC.1  No jobs
       2NC.2  The models are wrong
+
+    No speech left to answer: 0
+
+    """
+  expect_through("2NC", flow, expected)
+}
+
+test "half of a turn shows what it has left of a note, going by what's been said" with scenarios {
+  flow = """
+    order: policy
+    1AC.1: Emissions
+    1AC.2: Rebates
+    1NC.1 >1AC.1: Industry moves abroad
+    2AC.1 ^1AC.1-2: Extend the case
+    2AC.2 >1NC.1: A border fee stops that
+    2NC.1 ^1NC.1: It still moves abroad
+    1NR.1 >2AC.1: Rebates come too late
+    """
+  expected = """
+    Order: 1AC 1NC 2AC 2NC 1NR 1AR 2NR 2AR
+    Through: 2NC
+
+    Dropped by aff: 0
+
+    Dropped by neg: 1
+      in 1NC
+        1AC.2  Rebates
+
+    Disallowed: 0
+
+    Covered: 2
+      1AC.1  Emissions
+          covered by 1NC.1
+      1NC.1  Industry moves abroad
+          covered by 2AC.2
+
+    Still to answer: 3
+      2AC.1  Extend the case
+          repeats 1AC.1, 1AC.2
+          answered only in part by 2NC.1
+          left unanswered: 1AC.2
+      2AC.2  A border fee stops that
+      2NC.1  It still moves abroad
+          repeats 1NC.1
 
     No speech left to answer: 0
 
