@@ -272,13 +272,13 @@ fn Round.describe(self, at: Int) -> (List<Text>, List<Text>) {
     return (headings + ["Covered"], remarks + ["covered by {by.join(", ")}"])
   }
 
-  // The ticket would call this a drop, but a turn that's half given hasn't been passed up.
-  if chance.any(speech => @is_to_come(speech)) { return (headings + ["Still to answer"], remarks) }
-
   if not timely.is_empty() {
     remarks.push("answered only in part by {@codes(timely)}")
     remarks.push("left unanswered: {@codes(missed)}")
   }
+
+  // A turn that's half given hasn't been passed up.
+  if chance.any(speech => @is_to_come(speech)) { return (headings + ["Still to answer"], remarks) }
 
   late = replies.filter(other => {
     chance.all(speech => speech < @notes[other].speech)

@@ -54,8 +54,6 @@ pub spec fn is_named(graph: Graph, note: Int, topic: Topic, other: Size) -> Bool
 
   turn = graph.order.next_turn(graph.notes[note].speech) else return false
   is_covered = rules.is_covered_in(graph, turn, note)
-  if not is_covered and not rules.is_over(graph, turn) { return false }
-
   is_timely = rules.replies_in(graph, turn, other, note)
   is_missed = rules.makes(graph, note, other) and not rules.is_answered_in(graph, turn, note, other)
   match topic {
@@ -63,7 +61,8 @@ pub spec fn is_named(graph: Graph, note: Int, topic: Topic, other: Size) -> Bool
     :in_part_by => not is_covered and is_timely
     :left_unanswered => is_missed and any reply: Size { rules.replies_in(graph, turn, reply, note) }
     :later_by => rules.replies_late(graph, turn, other, note)
-    :came_too_late => is_missed and rules.had_no_way_to_answer(graph, turn, other)
+    :came_too_late =>
+      is_missed and rules.is_over(graph, turn) and rules.had_no_way_to_answer(graph, turn, other)
     :repeats | :new_response_to => false
   }
 }
