@@ -1,8 +1,5 @@
 # Notes
 
-## Open question
-- **What should `--through` say in the middle of a turn, as with `--through 2NC`?** The ticket spares a note only if the other side "hasn't spoken since". Taken to the letter, a 2AC note that the 2NC didn't answer would be "dropped in 2NC/1NR" before the 1NR was given, even if the 1NR answers it. That breaks rule 1, so such a note is under "Still to answer" until the turn is over. One that the 2NC did answer is covered.
-
 ## Rules that must always hold
 1. A point is reported as dropped exactly when the other side had a next turn and didn't answer it there. The drop is charged to that side and that turn, and a later answer doesn't undo it.
 2. A grouped answer covers every note in its group. It never answers the same point for a neighbor that it left out, unless it carries a link to that neighbor.
@@ -23,12 +20,11 @@
 - Speeches in a row by one side are one turn, so the 2NC and the 1NR may share out the 2AC's points.
 - A group may be a list of points in a link, or have a name.
 - Every speech in the order is taken to have been given, or with `--through`, every one up to that speech. One with no notes drops all that it had to answer, and the report names it at the top.
-- A note that's still to answer has no remarks but what it repeats and what's disallowed, even if half of a turn has answered it in part.
 - With `--through`, the whole order still decides which speeches are final, and which repeats make a point of their own.
 - A flow's errors come before an unknown `--through` speech, and `--through` with `--ballot` is refused before the file is read.
 - A side with only one speech can't respond at all, since that speech is its final one.
 - A point with no links is allowed in a final speech. Only responses are disallowed there.
-- A note that repeats a point and adds a disallowed response is listed twice: under Disallowed, and under the verdict on what it repeats.
+- A note that repeats a point and adds a disallowed response is listed twice: under Disallowed, and under the verdict on what it repeats. It has the same remarks in both places, even while it's still to answer.
 - Leaving a neighbor out only affects that note. If it's extended in a later speech, a repeat of the grouped answer covers the extension, as any old answer to that point does.
 - A flagged link still names its target, so that note isn't left out. What the flagged note carries can then answer it in part, but never helps to cover it.
 - On the ballot, a note with a flagged link is still listed as an answer to the points whose old answers it carries.

@@ -122,7 +122,7 @@ No speech left to answer: 0
 ```
 
 - **Later notes** aren't listed and answer nothing, and their speeches aren't called silent. An error in one is still an error.
-- **Still to answer** has each note that the other side has yet to answer, in a turn that's to come or only half given. So through the 2NC, a 2AC note is either covered or still to answer, since the 1NR may take it. A note that's only a disallowed response stays under "Disallowed".
+- **Still to answer** has each note that the other side has yet to answer, in a turn that's to come or only half given. So through the 2NC, a 2AC note is either covered or still to answer, since the 1NR may take it. If it's been answered in part so far, "answered only in part by" names those answers, and "left unanswered" the points that are left. A note that's only a disallowed response stays under "Disallowed".
 - The speech's name ignores case. One that isn't in the order is a wrong option, and so is `--through` with `--ballot`, since a ballot needs a finished round.
 
 ## The ballot

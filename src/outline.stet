@@ -10,7 +10,7 @@ pub type Topic =
   | repeats          // The notes that it repeats.
   | new_response_to  // The notes to which it gives a new response in a final speech.
   | covered_by       // The answers that cover it.
-  | in_part_by       // The answers that came in time, though it was dropped.
+  | in_part_by       // The answers that came in time, though they don't cover it.
   | left_unanswered  // The points that those answers missed.
   | later_by         // The answers to its missed points that came after it was dropped.
   | came_too_late    // Its missed points that could only have been answered in a final speech.
@@ -222,8 +222,8 @@ fn named_by(graph: Graph, note: Size, finding: Finding, topic: Topic) -> List<Si
   match (topic, finding.verdict) {
     (:repeats, _) => graph.notes[note].repeats.keys().sorted()
     (:new_response_to, _) => finding.disallowed
-    (:covered_by, :covered) | (:in_part_by, :dropped(_)) => finding.timely
-    (:left_unanswered, :dropped(_)) if not finding.timely.is_empty() => finding.missed
+    (:covered_by, :covered) | (:in_part_by, :dropped(_) | :pending(_)) => finding.timely
+    (:left_unanswered, :dropped(_) | :pending(_)) if not finding.timely.is_empty() => finding.missed
     (:later_by, :dropped(_)) => finding.late
     (:came_too_late, :dropped(turn)) =>
       finding.missed.filter(point => coverage.came_too_late(graph, point, turn))
