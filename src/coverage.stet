@@ -63,11 +63,18 @@ pub fn judge(graph: Graph) -> List<Finding> {
   claim every at, finding in result { is_right(graph, at, finding) }
 
   lineages = lineage.trace_all(graph)
-  given = responses.by_point(graph, lineages)
+  given = responses.of(graph, lineages)
   turns = graph.order.turns()
-  List.filled_by(graph.notes.size, at => {
-    judge_note(graph, lineages, given, at, turns[graph.notes[at].speech])
-  })
+  var findings = List<Finding>(), allowed: AllowedLinks = Map()
+  for at, note in graph.notes {
+    invariant findings.size == at and are_allowed(graph, allowed)
+    invariant every done, finding in findings { is_right(graph, done, finding) }
+
+    disallowed = new_responses(graph, lineages, given, edit allowed, at, turns[note.speech])
+    findings.push(judge_note(graph, lineages, given, at, disallowed))
+  }
+
+  findings
 }
 
 // A note that repeats several points is only covered if all of them are answered.
@@ -76,14 +83,16 @@ fn judge_note(
   lineages: [Lineage],
   given: Responses,
   at: Size,
-  own_turn: Turn,
+  take disallowed: List<Size>,
 ) -> Finding {
-  proved require at < graph.notes.size and own_turn == graph.order.turn_of(graph.notes[at].speech)
+  proved require at < graph.notes.size and every target: Size {
+    disallowed.has(target) == rules.is_new_response(graph, at, target)
+  }
+
   proved require lineage.are_true_to(graph, lineages) and responses.is_true_to(graph, given)
   claim is_right(graph, at, result)
 
   note = graph.notes[at]
-  disallowed = new_responses(graph, lineages, given, at, own_turn)
   if is_disallowed(graph, at) { return Finding { verdict: :disallowed, disallowed } }
 
   turn = graph.order.next_turn(note.speech) else return Finding { verdict: :last_word, disallowed }
@@ -167,16 +176,35 @@ fn in_speaking_order(notes: Set<Size>) -> List<Size> {
   notes.keys().sorted()
 }
 
+// For a turn and a target, the notes whose links to it are allowed in that turn's final speech.
+// They're found once for each target, since many notes may link to it.
+type AllowedLinks = Map<(Turn, Size), Set<Size>>
+
+spec fn is_allowed(graph: Graph, turn: Turn, reply: Size, target: Size) -> Bool {
+  rules.replies_to(graph, reply, target)
+    and graph.notes[reply].answers.has(target)
+    and rules.is_covered_in(graph, turn, target)
+}
+
+spec fn are_allowed(graph: Graph, allowed: AllowedLinks) -> Bool {
+  every key, replies in allowed {
+    every reply: Size { replies.has(reply) == is_allowed(graph, key.0, reply, key.1) }
+  }
+}
+
 // Lists the notes to which the one at `at` gives a new response in a final speech.
 fn new_responses(
   graph: Graph,
   lineages: [Lineage],
   given: Responses,
+  edit allowed: AllowedLinks,
   at: Size,
   turn: Turn,
 ) -> List<Size> {
   proved require at < graph.notes.size and turn == graph.order.turn_of(graph.notes[at].speech)
   proved require lineage.are_true_to(graph, lineages) and responses.is_true_to(graph, given)
+  proved require are_allowed(graph, allowed)
+  claim are_allowed(graph, allowed)
   claim every target: Size {
     result.has(target) == rules.is_new_response(graph, at, target)
   }
@@ -186,34 +214,40 @@ fn new_responses(
 
   var targets = List<Size>()
   for linked in note.answers {
+    invariant are_allowed(graph, allowed)
     invariant every target: Size {
       targets.has(target) == (not _rest.has(target) and rules.is_new_response(graph, at, target))
     }
 
-    if not is_carried(graph, lineages, given, turn, at, linked) { targets.push(linked) }
+    replies = allowed.get_or_insert_by((turn, linked), () => {
+      allowed_links_to(graph, lineages, given, turn, linked)
+    })
+
+    if not replies.has(at) { targets.push(linked) }
   }
 
   targets.sorted()
 }
 
-// Does `reply` answer one of a note's points, and `turn` all of them?
-fn is_carried(
+// Finds the notes that link to a note and answer one of its points, if `turn` answers all of them.
+fn allowed_links_to(
   graph: Graph,
   lineages: [Lineage],
   given: Responses,
   turn: Turn,
-  reply: Size,
   note: Size,
-) -> Bool {
-  proved require reply < graph.notes.size and note < graph.notes.size
+) -> Set<Size> {
+  proved require note < graph.notes.size
   proved require lineage.are_true_to(graph, lineages) and responses.is_true_to(graph, given)
-  claim result == (rules.replies_to(graph, reply, note) and rules.is_covered_in(graph, turn, note))
+  claim every reply: Size { result.has(reply) == is_allowed(graph, turn, reply, note) }
 
-  var has_a_share = false
+  var replies = Set<Size>()
   points = lineages[note].makes
   for point in points {
-    invariant has_a_share == any done in points {
-      not _rest.has(done) and rules.answers(graph, reply, note, done)
+    invariant every reply: Size {
+      replies.has(reply) == any done in points {
+        not _rest.has(done) and rules.answers(graph, reply, note, done)
+      }
     }
 
     invariant every done in points {
@@ -221,12 +255,12 @@ fn is_carried(
     }
 
     answers = responses.answers_to(graph, lineages, given, note, point)
-    if not answers.any(other => turn.has(graph.notes[other].speech)) { return false }
-    if answers.has(reply) { has_a_share = true }
+    if not answers.any(other => turn.has(graph.notes[other].speech)) { return Set() }
+    replies.add_all(answers)
   }
 
-  prove has_a_share == rules.replies_to(graph, reply, note)
-  has_a_share
+  prove every reply: Size { replies.has(reply) == rules.replies_to(graph, reply, note) }
+  replies.filter(reply => graph.notes[reply].answers.has(note))
 }
 
 // Was `turn` the first chance to answer a point, and a final speech, which allows no new response?

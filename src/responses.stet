@@ -3,20 +3,29 @@ import ./graph { Graph }
 import ./lineage { Lineage, Mention }
 import ./rules
 
-// The note `reply` responds by a link of its own to `target`, or else by what it repeats.
-pub data Response { reply: Size, target: Size? }
+// The note `reply` responds by its own links to notes of `speech`, or else by what it repeats. So a
+// group is one response to a point, however many of its notes make that point.
+pub data Response { reply: Size, speech: Size? }
 
-// For each point, the responses that go to it, in speaking order.
-pub type Responses = List<List<Response>>
+pub data Responses {
+  to_point: List<List<Response>>,  // For each point, the responses to it, in speaking order.
+  to_note: List<List<Size>>,       // For each note, those that link to it outside a final speech.
+}
+
+spec fn links_to(graph: Graph, reply: Size, note: Size) -> Bool {
+  reply < graph.notes.size
+    and graph.notes[reply].answers.has(note)
+    and not rules.is_final(graph, reply)
+}
 
 spec fn goes_to(graph: Graph, response: Response, point: Int) -> Bool {
   if response.reply >= graph.notes.size { return false }
 
   reply = graph.notes[response.reply]
-  if response.target is some(target) {
-    reply.answers.has(target)
-      and not rules.is_final(graph, response.reply)
-      and rules.makes(graph, target, point)
+  if response.speech is some(speech) {
+    not rules.is_final(graph, response.reply) and any target in reply.answers {
+      graph.notes[target].speech == speech and rules.makes(graph, target, point)
+    }
   } else {
     not reply.repeats.is_empty() and lineage.disputes(graph, response.reply, point)
   }
@@ -28,7 +37,7 @@ spec fn are_in_order(responses: [Response]) -> Bool {
   }
 }
 
-pub spec fn is_true_to(graph: Graph, responses: Responses) -> Bool {
+spec fn are_filed_by_point(graph: Graph, responses: [List<Response>]) -> Bool {
   opaque
   responses.size == graph.notes.size and every point in 0..responses.size {
     are_in_order(responses[point]) and every response: Response {
@@ -37,9 +46,57 @@ pub spec fn is_true_to(graph: Graph, responses: Responses) -> Bool {
   }
 }
 
-pub fn by_point(graph: Graph, lineages: [Lineage]) -> Responses {
+spec fn are_filed_by_note(graph: Graph, replies: [List<Size>]) -> Bool {
+  opaque
+  replies.size == graph.notes.size and every note in 0..replies.size {
+    every reply: Size { replies[note].has(reply) == links_to(graph, reply, note) }
+  }
+}
+
+pub spec fn is_true_to(graph: Graph, responses: Responses) -> Bool {
+  are_filed_by_point(graph, responses.to_point) and are_filed_by_note(graph, responses.to_note)
+}
+
+pub fn of(graph: Graph, lineages: [Lineage]) -> Responses {
   proved require lineage.are_true_to(graph, lineages)
   claim is_true_to(graph, result)
+
+  Responses { to_point: by_point(graph, lineages), to_note: by_note(graph) }
+}
+
+fn by_note(graph: Graph) -> List<List<Size>> {
+  claim are_filed_by_note(graph, result)
+
+  var replies = List.filled(graph.notes.size, List<Size>())
+  for at, note in graph.notes {
+    invariant replies.size == graph.notes.size
+    invariant every target in 0..replies.size {
+      every reply: Size {
+        replies[target].has(reply) == (reply < at and links_to(graph, reply, target))
+      }
+    }
+
+    if graph.order.is_final(note.speech) { continue }
+    for named in note.answers {
+      invariant replies.size == graph.notes.size
+      invariant every target in 0..replies.size {
+        every reply: Size {
+          replies[target].has(reply)
+            == ((reply < at or (reply == at and not _rest.has(target)))
+              and links_to(graph, reply, target))
+        }
+      }
+
+      replies[named].push(at)
+    }
+  }
+
+  replies
+}
+
+fn by_point(graph: Graph, lineages: [Lineage]) -> List<List<Response>> {
+  proved require lineage.are_true_to(graph, lineages)
+  claim are_filed_by_point(graph, result)
 
   var responses = List.filled(lineages.size, List<Response>())
   for reply, note in graph.notes {
@@ -54,11 +111,12 @@ pub fn by_point(graph: Graph, lineages: [Lineage]) -> Responses {
 
     prove graph.order.is_final(note.speech) == rules.is_final(graph, reply)
     if not note.repeats.is_empty() {
-      file(edit responses, lineages[reply].disputes, Response { reply, target: none })
+      file(edit responses, lineages[reply].disputes, Response { reply, speech: none })
     }
 
     if graph.order.is_final(note.speech) { continue }
-    for target in note.answers {
+    mentions = lineages[reply].named
+    for mention in mentions {
       invariant responses.size == lineages.size
       invariant every point in 0..responses.size { are_in_order(responses[point]) }
       invariant every point in 0..responses.size {
@@ -66,20 +124,20 @@ pub fn by_point(graph: Graph, lineages: [Lineage]) -> Responses {
           responses[point].has(response)
             == (response.reply <= reply
               and not (response.reply == reply
-                and response.target is some(named)
-                and _rest.has(named))
+                and response.speech is some(speech)
+                and _rest.has(Mention { point, speech }))
               and goes_to(graph, response, point))
         }
       }
 
-      file(edit responses, lineages[target].makes, Response { reply, target })
+      responses[mention.point].push(Response { reply, speech: mention.speech })
     }
   }
 
   responses
 }
 
-fn file(edit responses: Responses, points: Set<Size>, new: Response) {
+fn file(edit responses: List<List<Response>>, points: Set<Size>, new: Response) {
   proved require every point in 0..responses.size {
     are_in_order(responses[point]) and every response: Response {
       if responses[point].has(response) { response.reply <= new.reply }
@@ -124,26 +182,28 @@ pub fn answers_to(
   }
 
   speech = graph.notes[note].speech
-  var replies = Set<Size>()
-  for count, response in responses[point] {
+  filed = responses.to_point[point]
+  var replies = Set.of(responses.to_note[note])
+  for count, response in filed {
     invariant every reply: Size {
       replies.has(reply)
-        == (rules.answers(graph, reply, note, point) and any done in responses[point][..count] {
-          done.reply == reply and reaches(graph, done, note, point)
-        })
+        == (rules.answers(graph, reply, note, point)
+          and (links_to(graph, reply, note) or any done in filed[..count] {
+            done.reply == reply and reaches(graph, done, note, point)
+          }))
     }
 
     reply = response.reply
-    prove goes_to(graph, response, point) by { prove responses[point].has(response) }
+    prove goes_to(graph, response, point) by { prove filed.has(response) }
     prove every other in graph.notes[reply].repeats {
       replies.has(other) == rules.answers(graph, other, note, point)
     } by {
-      an_answer_is_filed(graph, responses, other, note, point)
+      an_answer_is_filed(graph, responses.to_point, other, note, point)
     }
 
     proof a_response_that_reaches_answers(graph, response, note, point)
-    reaches_note = if response.target is some(named) {
-      named == note or graph.notes[named].speech != speech
+    reaches_note = if response.speech is some(named) {
+      named != speech
     } else {
       graph.notes[reply].repeats.has_any(replies)
     }
@@ -159,7 +219,7 @@ pub fn answers_to(
   prove every reply: Size {
     replies.has(reply) == rules.answers(graph, reply, note, point)
   } by {
-    an_answer_is_filed(graph, responses, reply, note, point)
+    an_answer_is_filed(graph, responses.to_point, reply, note, point)
   }
 
   replies
@@ -174,9 +234,12 @@ fn passes_over(graph: Graph, lineages: [Lineage], reply: Size, note: Size, point
     and not graph.notes[reply].answers.has(note)
 }
 
-// Would the response answer the point for this note, if no other link passed the note over?
+// Would the response answer the point for this note, if no other link passed the note over? A link
+// to the note's own speech answers only the notes that it names, so it's left to `links_to`.
 spec fn reaches(graph: Graph, response: Response, note: Int, point: Int) -> Bool {
-  if response.target is some(named) { return not rules.are_neighbors(graph, named, note) }
+  if response.speech is some(named) {
+    return 0 <= note < graph.notes.size and named != graph.notes[note].speech
+  }
 
   response.reply < graph.notes.size and any other in graph.notes[response.reply].repeats {
     rules.answers(graph, other, note, point)
@@ -199,21 +262,21 @@ proof fn a_response_that_reaches_answers(
 
 proof fn an_answer_is_filed(
   graph: Graph,
-  responses: Responses,
+  responses: [List<Response>],
   reply: Size,
   note: Size,
   point: Size,
 ) {
-  require is_true_to(graph, responses) and point < responses.size
-  claim if rules.answers(graph, reply, note, point) {
+  require are_filed_by_point(graph, responses) and point < responses.size
+  claim if rules.answers(graph, reply, note, point) and not links_to(graph, reply, note) {
     any response in responses[point] {
       response.reply == reply and reaches(graph, response, note, point)
     }
   }
 
-  if not rules.answers(graph, reply, note, point) { return }
+  if not rules.answers(graph, reply, note, point) or links_to(graph, reply, note) { return }
 
-  spec carried = Response { reply, target: none }
+  spec carried = Response { reply, speech: none }
   if reaches(graph, carried, note, point) {
     rules.an_answer_has_a_target(graph, reply, note, point)
     prove responses[point].has(carried)
@@ -226,7 +289,7 @@ proof fn an_answer_is_filed(
 
     prove every named in graph.notes[reply].answers {
       if rules.makes(graph, named, point) {
-        responses[point].has(Response { reply, target: named })
+        responses[point].has(Response { reply, speech: graph.notes[named].speech })
       }
     }
   }
