@@ -1370,6 +1370,15 @@ test "a sign between a word and a group's name is text" with scenarios {
     """)
 }
 
+test "a comment after the order is blamed, and not the order" with scenarios {
+  with_tool(() => {
+    expect run_command("", input: "order: ld # round 3\n1AC.1: Growth\n") == CommandResult {
+      exit_code: 1,
+      stderr: "-:1: can't read '#': the order is policy, ld, or a list like PM=gov LO=opp\n",
+    }
+  })
+}
+
 test "a missing file or a wrong option exits with 2" with scenarios {
   with_tool(() => {
     expect run_command("x")
