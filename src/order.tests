@@ -35,3 +35,17 @@ test "a bad order is refused" {
 
   expect parse(each("polcy", "a=x b=", "a=x =y", "a=x b.1=y", "a=x b=y=z")) fails Invalid { .. }
 }
+
+test "an order that can't be read is blamed on the first word that spoils it" {
+  sound = each("", "ld", " LD", "policy", "Policy", "a=x b=y", "ld=x policy=y")
+  word = each("#", "round", "3", "(finals)", "polcy", "c=")
+  rest = each("", " more", " d=x")
+  expect parse("{sound}{each(" ", "\t", "\u{a0}")}{word}{rest}") fails Invalid { message }
+    and message.starts_with("can't read '{word}': ")
+}
+
+test "nothing may follow a preset, not even a speech or another preset" {
+  word = each("PM=gov", "policy", "LD")
+  expect parse("ld {word} LO=opp") fails Invalid { message }
+    and message.starts_with("can't read '{word}': ")
+}
