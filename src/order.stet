@@ -30,7 +30,7 @@ table Preset | speeches: Str {
 
 // Reads a preset's name, or a list such as "PM=gov LO=opp".
 pub fn parse(text: Str) -> Order {
-  preset = Preset.from_name(unicode.trim(text).lower_ascii())
+  preset = parse_preset(text)
   entries = unicode.words(if preset is some(known) { known.speeches } else { text })
   var speeches = List<Speech>(), positions = Map<Text, Size>(), sides = Map<Text, Text>()
   for entry in entries {
@@ -56,14 +56,24 @@ pub fn parse(text: Str) -> Order {
   Order { speeches, positions }
 }
 
+// Returns none if the order doesn't begin with a preset's name. Nothing may follow one.
+fn parse_preset(text: Str) -> Preset? {
+  words = unicode.words(text)
+  preset = try Preset.from_name((try words.first()).lower_ascii())
+  if words.get(1) is some(next) { fail unreadable(next) }
+  preset
+}
+
 fn parse_entry(entry: Str) -> (Str, Str) {
   if entry.cut('=') is (name, some(side)) and names.is_valid(name) and names.is_valid(side) {
     return (name, side)
   }
 
-  fail Invalid {
-    message: "can't read '{entry}': the order is policy, ld, or a list like PM=gov LO=opp",
-  }
+  fail unreadable(entry)
+}
+
+fn unreadable(word: Str) -> Invalid {
+  Invalid { message: "can't read '{word}': the order is policy, ld, or a list like PM=gov LO=opp" }
 }
 
 pub fn Order.find(self, name: Str) -> Size? {
