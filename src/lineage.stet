@@ -115,7 +115,7 @@ fn targets_of(lineages: [Lineage], notes: Set<Size>) -> Set<Size> {
   targets
 }
 
-fn disputed_by(lineages: [Lineage], notes: Set<Size>) -> Set<Size> {
+pub fn disputed_by(lineages: [Lineage], notes: Set<Size>) -> Set<Size> {
   claim every point: Size {
     result.has(point) == any note in notes { lineages[note].disputes.has(point) }
   }

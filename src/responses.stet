@@ -27,7 +27,7 @@ spec fn goes_to(graph: Graph, response: Response, point: Int) -> Bool {
       graph.notes[target].speech == speech and rules.makes(graph, target, point)
     }
   } else {
-    not reply.repeats.is_empty() and lineage.disputes(graph, response.reply, point)
+    any other in reply.repeats { lineage.disputes(graph, other, point) }
   }
 }
 
@@ -110,9 +110,8 @@ fn by_point(graph: Graph, lineages: [Lineage]) -> List<List<Response>> {
     }
 
     prove graph.order.is_final(note.speech) == rules.is_final(graph, reply)
-    if not note.repeats.is_empty() {
-      file(edit responses, lineages[reply].disputes, Response { reply, speech: none })
-    }
+    carried = lineage.disputed_by(lineages, note.repeats)
+    file(edit responses, carried, Response { reply, speech: none })
 
     if graph.order.is_final(note.speech) { continue }
     mentions = lineages[reply].named
@@ -278,7 +277,12 @@ proof fn an_answer_is_filed(
 
   spec carried = Response { reply, speech: none }
   if reaches(graph, carried, note, point) {
-    rules.an_answer_has_a_target(graph, reply, note, point)
+    prove every other in graph.notes[reply].repeats {
+      if rules.answers(graph, other, note, point) { lineage.disputes(graph, other, point) }
+    } by {
+      rules.an_answer_has_a_target(graph, other, note, point)
+    }
+
     prove responses[point].has(carried)
   } else {
     prove every other in graph.notes[reply].repeats { not rules.responds_to(graph, other, note) }
