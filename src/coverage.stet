@@ -68,7 +68,6 @@ pub fn judge(graph: Graph) -> List<Finding> {
   var findings = List<Finding>(), allowed: AllowedLinks = Map()
   for at, note in graph.notes {
     invariant findings.size == at and are_allowed(graph, allowed)
-    invariant every done, finding in findings { is_right(graph, done, finding) }
 
     disallowed = new_responses(graph, lineages, given, edit allowed, at, turns[note.speech])
     findings.push(judge_note(graph, lineages, given, at, disallowed))

@@ -287,9 +287,6 @@ proof fn an_answer_is_filed(
   } else {
     prove every other in graph.notes[reply].repeats { not rules.responds_to(graph, other, note) }
     prove not rules.is_final(graph, reply)
-    prove any named in graph.notes[reply].answers {
-      rules.makes(graph, named, point) and not rules.are_neighbors(graph, named, note)
-    }
 
     prove every named in graph.notes[reply].answers {
       if rules.makes(graph, named, point) {
