@@ -160,7 +160,22 @@ Too late to answer: 1
 ## Exit codes and speed
 It exits with 0 after a report or a ballot, 1 for errors in the flow, 2 for a wrong option or an unreadable file, 3 if the output couldn't be written, and 141 if its reader went away, as after `| head`.
 
-Time and memory grow in step with the number of notes, unless thousands of them share points. If 4,000 notes each repeat the same 4,000 points, it takes about 4 s and 1.1 GB. If two sides go on extending and answering one argument, each speech adds a point to it, so 500 speeches take 1 s and 2,000 take two or three minutes. The ballot takes about as long as the report on a large flow, and less on those two.
+Time and memory grow in step with the number of notes while each note makes a few points and each point is in a few notes. The report is slow when many notes each make many points, and each of those has many answers: doubling such a flow takes ten to fifteen times as long. A thousand notes are enough for that, and so is a single wide note that many others extend. These times were measured:
+
+| Flow | Notes | Report | Ballot |
+|-|-:|-:|-:|
+| Each note answers one note and repeats one | 245,000 | 0.6 s | 0.6 s |
+| In seven speeches, each note answers all of the last and repeats all of the one before | 490 | 0.5 s | 0.1 s |
+| The same | 980 | 7 s | 0.7 s |
+| The same | 1,960 | 83 s | 4 s |
+| One 2AC note extends all of the 1AC and answers all of the 1NC. Each 2NC note answers it, each 1AR note extends it, and the final speeches carry those on | 1,201 | 1.3 s | under 0.1 s |
+| The same | 2,401 | 19 s | 0.1 s |
+| One argument is extended and answered in each of 500 speeches | 500 | 0.8 s | under 0.1 s |
+| The same, in 2,000 speeches | 2,000 | 95 s | 0.3 s |
+| 4,000 notes extend one point, and 4,000 repeat its answer (430 MB) | 8,002 | 2 s | under 0.1 s |
+| 4,000 notes each repeat the same 4,000 points (1.1 GB) | 8,000 | 4 s | 3 s |
+
+`--through` takes up to as long as the report.
 
 ## What's checked
 The proofs begin once the notes, groups and order have been read from the file. They end with the *outline* of the report or the ballot: its headings, the notes under each, and the notes that each remark names. They don't show that the program finishes, or how soon. Every rule goes by a note's links, so a new argument that's only in its text isn't noticed.
@@ -203,6 +218,7 @@ The proofs begin once the notes, groups and order have been read from the file. 
 **Proved of the round so far** (src/fairness.stet and src/replay.stet):
 - Every note up to the `--through` speech is listed under its one verdict, as above. No later note is listed, or named in a remark.
 - A note is still to answer exactly when the other side's next turn is yet to come or to finish, and the note is neither covered nor only a disallowed response. It's never covered before they speak, or dropped before their turn is over.
+- If such a note has been answered in part, its remarks name exactly the turn's answers so far, and the points that they leave.
 - Any other note has the verdict that it has in the whole round, and every note has the same flags.
 - Without `--through`, no note is left out, and there's no "Still to answer" section.
 
@@ -221,4 +237,4 @@ The proofs begin once the notes, groups and order have been read from the file. 
 - Turning either outline into text and printing it. That includes the `Through:` line, the silent speeches, the counts, the "in 1NC" lines, the "(grouped)" mark, and the order of the headings and of the remarks and their codes.
 - That shuffling the file's lines changes nothing, and that no input crashes the program. Some positions in lists are checked at run time, where a bug would stop it with exit code 101.
 
-Whole reports, ballots and errors, and the report through each speech, are compared with a separate, plain model on generated rounds, which are shuffled and use the notation's different forms. A script runs the report and the ballot on an LD flow and on policy flows, each of about 250,000 notes, and `--through` on one of them.
+Whole reports, ballots and errors, and the report through each speech, are compared with a separate, plain model on generated rounds, which are shuffled and use the notation's different forms. A script runs the report and the ballot on an LD flow and on policy flows, each of about 250,000 notes, and `--through` on one of them. Another gives all three 10 s each on flows of 70 notes a speech, with many mixes of wide and narrow links. The rule for a link after the colon is tried on generated texts from both sides of it.
