@@ -164,7 +164,7 @@ Time and memory grow in step with the number of notes while each note makes a fe
 
 | Flow | Notes | Report | Ballot |
 |-|-:|-:|-:|
-| Each note answers one note and repeats one | 245,000 | 0.6 s | 0.6 s |
+| In seven speeches, each note answers one note and repeats one | 245,000 | 0.6 s | 0.6 s |
 | In seven speeches, each note answers all of the last and repeats all of the one before | 490 | 0.5 s | 0.1 s |
 | The same | 980 | 7 s | 0.7 s |
 | The same | 1,960 | 83 s | 4 s |
