@@ -1,5 +1,5 @@
 import random
-import ./model
+import ./tests/model
 import ./notation
 
 // The proofs end with the outline, so they can't see a remark that's worded as if it were about
