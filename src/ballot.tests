@@ -1,8 +1,9 @@
 import ./notation
+import ./tests/helpers { shorthand_round }
 
-// Lists the codes under each heading, for an LD round. A semicolon ends each note's codes.
+// Lists the codes under each heading, for an LD round.
 fn listed(codes: Str) -> List<Text> {
-  round = graph.link(notation.parse("order: ld\n{codes.replace(";", ":\n")}:"))
+  round = shorthand_round("ld", codes)
   of(round).map(section => section.entries.map(each => round.code(each.point).text()).join(" "))
 }
 

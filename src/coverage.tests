@@ -1,8 +1,8 @@
-import ./notation
+import ./tests/helpers { shorthand_round }
 
-// Sums up what became of one note of a policy round. A semicolon ends each note's codes.
+// Sums up what became of one note of a policy round.
 fn outcome(codes: Str, code: Str, through: Str? = none) -> Text {
-  var round = graph.link(notation.parse("order: policy\n{codes.replace(";", ":\n")}:"))
+  var round = shorthand_round("policy", codes)
   if through is some(name) {
     speech = round.order.find(name) else panic("the test names a speech of a policy round")
     round = graph.stop_after(round, speech)

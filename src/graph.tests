@@ -1,12 +1,7 @@
+import ./tests/helpers { mistakes_in }
+
 fn linked(notes: Str) -> Graph { link(notation.parse("order: policy\n{notes}")) }
-
-fn mistakes_in(notes: Str) -> List<Text> {
-  _ = linked(notes) catch e {
-    return e.all.map(mistake => "{mistake.line}: {mistake.message}")
-  }
-
-  []
-}
+fn policy_mistakes(notes: Str) -> List<Text> { mistakes_in("order: policy\n{notes}") }
 
 test "notes are put in speaking order, wherever they are in the file" {
   graph = linked("2AC.1 ^1ac.10 >1NC.1:\n1AC.10:\n1NC.1 >1AC.10 1AC.2 1AC.10:\n1ac.2:")
@@ -17,33 +12,34 @@ test "notes are put in speaking order, wherever they are in the file" {
 
 test "a reference to a missing point is an error" {
   sign = each(">", "^")
-  expect mistakes_in("1NC.1 {sign}1AC.1:") == ["2: 1AC.1 is missing: no note has that code"]
-  expect mistakes_in("1NC.1 {sign}3AC.1:") == ["2: 3AC.1 can't exist: the order has no speech 3AC"]
+  expect policy_mistakes("1NC.1 {sign}1AC.1:") == ["2: 1AC.1 is missing: no note has that code"]
+  expect policy_mistakes("1NC.1 {sign}3AC.1:")
+    == ["2: 3AC.1 can't exist: the order has no speech 3AC"]
 }
 
 test "a reference to a later point is an error, even if it's higher in the file" {
-  expect mistakes_in("2AC.1:\n1NC.1 >2AC.1:")
+  expect policy_mistakes("2AC.1:\n1NC.1 >2AC.1:")
     == ["3: 1NC.1 can't answer 2AC.1: it comes in a later speech"]
-  expect mistakes_in("1AC.1 ^2AC.1:\n2AC.1:")
+  expect policy_mistakes("1AC.1 ^2AC.1:\n2AC.1:")
     == ["2: 1AC.1 can't repeat 2AC.1: it comes in a later speech"]
 }
 
 test "a note can't link within its own speech" {
-  expect mistakes_in("1AC.1 ^1AC.1:\n1AC.2 ^1AC.1:") == [
+  expect policy_mistakes("1AC.1 ^1AC.1:\n1AC.2 ^1AC.1:") == [
     "2: 1AC.1 can't repeat 1AC.1: it's in the same speech",
     "3: 1AC.2 can't repeat 1AC.1: it's in the same speech",
   ]
 }
 
 test "a side answers the other's points, and repeats its own" {
-  expect mistakes_in("1AC.1:\n2AC.1 >1AC.1:\n1NC.1 ^1AC.1:") == [
+  expect policy_mistakes("1AC.1:\n2AC.1 >1AC.1:\n1NC.1 ^1AC.1:") == [
     "3: 2AC.1 can't answer 1AC.1: it's the same side's point (^ repeats it)",
     "4: 1NC.1 can't repeat 1AC.1: it's the other side's point (> answers it)",
   ]
 }
 
 test "a note's own code is new, and names a speech" {
-  expect mistakes_in("1AC.1:\n1ac.01:\nCX.1:")
+  expect policy_mistakes("1AC.1:\n1ac.01:\nCX.1:")
     == ["3: 1ac.1 is already on line 2", "4: CX.1 can't exist: the order has no speech CX"]
 }
 
@@ -56,7 +52,7 @@ test "a group is a list, a range or a name, and holds only what it names" {
 }
 
 test "a range can't skip a missing point" {
-  expect mistakes_in("1AC.1:\n1AC.3:\n1NC.1 >1AC.1-{each(3, Int.max_value())}:")
+  expect policy_mistakes("1AC.1:\n1AC.3:\n1NC.1 >1AC.1-{each(3, Int.max_value())}:")
     == ["4: 1AC.2 is missing: no note has that code"]
 }
 
@@ -66,7 +62,7 @@ test "a range can end at the largest number" {
 }
 
 test "each bad link gets one error, and the errors are in the file's order" {
-  expect mistakes_in(
+  expect policy_mistakes(
     "1NC.1 >1AC.1-9 2AC.1-2 ^1AC.1:\n1AC.1 >x:\ngroup g: 1AC.7 1AC.8\n2AC.1:\n2AC.2:\n2AC.2:"
   )
     == [
@@ -81,11 +77,11 @@ test "each bad link gets one error, and the errors are in the file's order" {
 }
 
 test "a named group's points are checked like any others" {
-  expect mistakes_in("group a: 1AC.1 1AC.9\n1AC.1:\n1NC.1 >a:")
+  expect policy_mistakes("group a: 1AC.1 1AC.9\n1AC.1:\n1NC.1 >a:")
     == ["2: 1AC.9 is missing: no note has that code"]
-  expect mistakes_in("group a: 1AC.1 2AC.1\n1AC.1:\n2AC.1:\n1NC.1 >a:")
+  expect policy_mistakes("group a: 1AC.1 2AC.1\n1AC.1:\n2AC.1:\n1NC.1 >a:")
     == ["5: 1NC.1 can't answer 2AC.1: it comes in a later speech"]
-  expect mistakes_in("1AC.1:\ngroup a: 1AC.1\ngroup A: 1AC.1\n1NC.1 >b:")
+  expect policy_mistakes("1AC.1:\ngroup a: 1AC.1\ngroup A: 1AC.1\n1NC.1 >b:")
     == ["4: there's already a group A", "5: 'b' is missing: no group has that name"]
 }
 

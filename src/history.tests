@@ -1,8 +1,8 @@
-import ./notation
+import ./tests/helpers { shorthand_round }
 
-// Sums up what became of one point of a policy round. A semicolon ends each note's codes.
+// Sums up what became of one point of a policy round.
 fn outcome(codes: Str, code: Str) -> Text {
-  round = graph.link(notation.parse("order: policy\n{codes.replace(";", ":\n")}:"))
+  round = shorthand_round("policy", codes)
   histories = of_dropped_points(round)
   history =
     histories.first_where(each => round.code(each.point).text() == code) else return "not dropped"
@@ -56,7 +56,7 @@ test "a note with a disallowed response still extends and answers what it carrie
 
 // Says where the first note's point was let go. It's dropped, since the other side is silent.
 fn ending(order: Str, codes: Str) -> Text {
-  round = graph.link(notation.parse("order: {order}\n{codes.replace(";", ":\n")}:"))
+  round = shorthand_round(order, codes)
   turn = of_dropped_points(round)[0].let_go_in else return "kept"
   round.order.speeches[turn.first..turn.last + 1].map(speech => speech.name).join("/")
 }

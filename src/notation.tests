@@ -1,12 +1,6 @@
+import ./tests/helpers { mistakes_in }
+
 fn note_from(line: Str) -> Note { parse("order: ld\n{line}").notes[0] }
-
-fn mistakes_in(text: Str) -> List<Text> {
-  _ = parse(text) catch e {
-    return e.all.map(mistake => "{mistake.line}: {mistake.message}")
-  }
-
-  []
-}
 
 fn refusal(line: Str) -> Text { mistakes_in("order: ld\n{line}").join("\n") }
 

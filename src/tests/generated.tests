@@ -1,7 +1,7 @@
 // Compares the program with the model, on rounds that the model makes up.
 import random
 import ../main { ballot_of, report_of }
-import ../mistakes { Mistakes }
+import ./helpers { mistakes_in }
 import ./model
 
 test "the whole report matches the model's" (seed: u64) {
@@ -73,25 +73,17 @@ test "the model's rounds reach every section and remark of the ballot" {
   }
 }
 
-fn errors_in(file: Str) -> List<Text> {
-  _ = report_of(file) catch Mistakes(e) {
-    return e.all.map(mistake => "{mistake.line}: {mistake.message}")
-  }
-
-  []
-}
-
-test "a stray link gets the model's error, on the right line" (seed: u64) {
+test "a random link gets the model's error, on the right line" (seed: u64) {
   var rng = random.new(seed)
-  (file, expected) = model.make_round(edit rng).file_with_stray_link(edit rng)
-  expect errors_in(file) == expected
+  (file, expected) = model.make_round(edit rng).file_with_random_link(edit rng)
+  expect mistakes_in(file) == expected
 }
 
-test "the model's stray links reach every kind of error, and some are sound" {
+test "the model's random links reach every kind of error, and some are sound" {
   var rng = random.new(1), errors = List<Text>()
   for _ in 0..200 {
-    (file, expected) = model.make_round(edit rng).file_with_stray_link(edit rng)
-    expect errors_in(file) == expected
+    (file, expected) = model.make_round(edit rng).file_with_random_link(edit rng)
+    expect mistakes_in(file) == expected
     errors.push(expected.first() else "sound")
   }
 
@@ -103,7 +95,7 @@ test "the model's stray links reach every kind of error, and some are sound" {
 test "no link is lost in a note's text, however it's written" (seed: u64) {
   var rng = random.new(seed)
   (file, line) = model.make_round(edit rng).file_with_link_in_text(edit rng)
-  errors = errors_in(file)
+  errors = mistakes_in(file)
   expect errors.size == 1 and errors[0].starts_with("{line}: ")
   expect errors[0].ends_with("is in the note's text: links go before the colon")
 }
@@ -120,7 +112,7 @@ test "no kind of line break turns a flow into a different one" (seed: u64) {
   is_between_words = not lines[at].is_empty() and not next.is_empty()
   lines[at] += line_breaks[rng.below(line_breaks.size)] + next
   if is_between_words {
-    expect errors_in(lines.join("\n")).any(error => error.starts_with("{at + 1}: "))
+    expect mistakes_in(lines.join("\n")).any(error => error.starts_with("{at + 1}: "))
   } else {
     expect report_of(lines.join("\n")) == made_up.report()
   }

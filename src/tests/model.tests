@@ -85,7 +85,7 @@ pub fn Round.file(self, edit rng: random.Rng) -> Text {
 
 // Writes the round with one more note, whose link is chosen with no regard for the rules. Returns
 // the file, and the errors that it should get.
-pub fn Round.file_with_stray_link(self, edit rng: random.Rng) -> (Text, List<Text>) {
+pub fn Round.file_with_random_link(self, edit rng: random.Rng) -> (Text, List<Text>) {
   from = rng.below(@sides.size)
   (to, first) = if rng.choice(@notes) is some(note) and rng.below(5) > 0 {
     (note.speech, note.number)
@@ -98,8 +98,8 @@ pub fn Round.file_with_stray_link(self, edit rng: random.Rng) -> (Text, List<Tex
   is_answer = rng.below(2) == 0
   is_grouped = rng.below(2) == 0
   note_line =
-    "S{from}.99 {if is_answer { ">" } else { "^" }}{if is_grouped { "stray" } else { span }}:"
-  span_line = if is_grouped { "group stray: {span}" } else { note_line }
+    "S{from}.99 {if is_answer { ">" } else { "^" }}{if is_grouped { "extra" } else { span }}:"
+  span_line = if is_grouped { "group extra: {span}" } else { note_line }
 
   var lines = @lines(edit rng)
   lines.push(note_line)
