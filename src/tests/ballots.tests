@@ -256,3 +256,34 @@ test "the ballot has the report's errors and exit codes, and is in the help" wit
     expect run_command("--help").stdout.contains("--ballot")
   })
 }
+
+test "the ballot takes the rest of an unfinished flow as silent" {
+  output = ballot_of("""
+    order: ld
+    1AC.1: Cleaner air saves lives
+    1NC.1: The tax hurts the poor
+    1AR.1 ^1AC.1: Extend clean air
+    """)
+  expect output == """
+    Order: 1AC 1NC 1AR 2NR 2AR
+    No notes, so taken as silent: 2NR 2AR
+
+    Stands for aff: 0
+
+    Stands for neg: 0
+
+    Let go by aff: 1
+      1AC.1  Cleaner air saves lives
+          dropped in 1NC, 2NR
+          extended by 1AR.1
+          let go in 2AR
+
+    Let go by neg: 1
+      1NC.1  The tax hurts the poor
+          dropped in 1AR
+          let go in 2NR
+
+    Too late to answer: 0
+
+    """
+}

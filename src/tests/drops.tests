@@ -219,3 +219,37 @@ test "a later answer is only shown if it's to a point that was left unanswered" 
     Disallowed: 0
     """)
 }
+
+test "where each side opens with a case, the second speech drops the first" {
+  output = report_of("""
+    order: PC=pro CC=con PR=pro CR=con PS=pro CS=con PF=pro CF=con
+    PC.1: The tax cuts emissions
+    CC.1: The tax hurts the poor
+    PR.1 >CC.1: Rebates make up for it
+    CR.1 >PC.1: Industry moves abroad
+    """)
+  expect output == """
+    Order: PC CC PR CR PS CS PF CF
+    No notes, so taken as silent: PS CS PF CF
+
+    Dropped by pro: 1
+      in PS
+        CR.1  Industry moves abroad
+
+    Dropped by con: 2
+      in CC
+        PC.1  The tax cuts emissions
+            answered later by CR.1
+      in CR
+        PR.1  Rebates make up for it
+
+    Disallowed: 0
+
+    Covered: 1
+      CC.1  The tax hurts the poor
+          covered by PR.1
+
+    No speech left to answer: 0
+
+    """
+}

@@ -186,3 +186,80 @@ test "only the point that came too late is excused" {
 
     """)
 }
+
+test "a flagged link can leave a neighbor out, and so turn its cover into a drop" {
+  output = report_of("""
+    order: ld
+    1AC.1: Emissions
+    1AC.2: Rebates
+    1NC.1 >1AC.1: Industry moves abroad
+    1AR.1 ^1AC.1: Extend emissions
+    1AR.2 ^1AC.1-2: Extend the case
+    2NR.1 ^1NC.1 >1AR.2: It still moves abroad
+    """)
+  expect output == """
+    Order: 1AC 1NC 1AR 2NR 2AR
+    No notes, so taken as silent: 2AR
+
+    Dropped by aff: 2
+      in 1AR
+        1NC.1  Industry moves abroad
+      in 2AR
+        2NR.1  It still moves abroad
+            repeats 1NC.1
+            disallowed: new response to 1AR.2 in a final speech
+
+    Dropped by neg: 3
+      in 1NC
+        1AC.2  Rebates
+      in 2NR
+        1AR.1  Extend emissions
+            repeats 1AC.1
+        1AR.2  Extend the case
+            repeats 1AC.1, 1AC.2
+            answered only in part by 2NR.1
+            left unanswered: 1AC.2
+
+    Disallowed: 1
+      2NR.1  It still moves abroad
+          repeats 1NC.1
+          disallowed: new response to 1AR.2 in a final speech
+
+    Covered: 1
+      1AC.1  Emissions
+          covered by 1NC.1
+
+    No speech left to answer: 0
+
+    """
+}
+
+test "a side with only one speech can't respond at all" {
+  output = report_of("""
+    order: A=aff N=neg R=aff
+    A.1: The tax cuts emissions
+    N.1 >A.1: Industry moves abroad
+    R.1 ^A.1: Extend emissions
+    """)
+  expect output == """
+    Order: A N R
+
+    Dropped by aff: 0
+
+    Dropped by neg: 1
+      in N
+        A.1  The tax cuts emissions
+            first made after neg's last chance for a new response
+
+    Disallowed: 1
+      N.1  Industry moves abroad
+          disallowed: new response to A.1 in a final speech
+
+    Covered: 0
+
+    No speech left to answer: 1
+      R.1  Extend emissions
+          repeats A.1
+
+    """
+}

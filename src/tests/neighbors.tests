@@ -171,3 +171,41 @@ test "a group in a final speech doesn't cover a neighbor either" {
 
     """
 }
+
+test "a named group is covered whatever the case, the order and the ends of the lines" {
+  flow = """
+    # Round 3
+    1nc.1 >ECON: No link
+    1AC.10: Jobs
+
+    1ac.2: Growth
+    1AC.9: Clean air
+    group econ: 1AC.2, 1AC.10
+    Order: LD
+
+    """
+  output = report_of(flow.replace("\n", "\r\n"))
+  expect output == """
+    Order: 1AC 1NC 1AR 2NR 2AR
+    No notes, so taken as silent: 1AR 2NR 2AR
+
+    Dropped by aff: 1
+      in 1AR
+        1NC.1  No link
+
+    Dropped by neg: 1
+      in 1NC
+        1AC.9  Clean air
+
+    Disallowed: 0
+
+    Covered: 2
+      1AC.2  Growth
+          covered by 1NC.1 (grouped)
+      1AC.10  Jobs
+          covered by 1NC.1 (grouped)
+
+    No speech left to answer: 0
+
+    """
+}
