@@ -1,8 +1,9 @@
 // Puts a flow's notes in speaking order, and finds them by their codes.
 import ./mistakes { Invalid, Mistake }
-import ./notation { Code, Flow, Span }
+import ./notation { Flow }
 import ./order { Order }
 import ./references
+import ./syntax { Code, Span }
 
 // A note's speech and number, and its position in `Flow.notes`.
 pub data Entry { speech: Size, number: Int, source: Size }

@@ -2,8 +2,9 @@
 // catch a slip there, which the code's own claims would share.
 import ./graph
 import ./names
-import ./notation { Flow, Link, Note, Span }
+import ./notation { Flow, Link, Note }
 import ./references
+import ./syntax { Span }
 
 // Is the span written in the link, or in a group that the link names?
 spec fn cites(flow: Flow, link: Link, span: Span) -> Bool {

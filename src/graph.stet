@@ -3,9 +3,10 @@ import ./catalog { Entry }
 import ./groups
 import ./links
 import ./mistakes { Mistake, Mistakes }
-import ./notation { Code, Flow }
+import ./notation { Flow }
 import ./order { Order }
 import ./references
+import ./syntax { Code }
 
 // Elsewhere, a note is identified by its position in `Graph.notes`.
 pub data Note { speech: Size, number: Int, text: Text, answers: Set<Size>, repeats: Set<Size> }

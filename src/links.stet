@@ -2,9 +2,10 @@
 import ./catalog { Catalog, Entry }
 import ./groups { Groups }
 import ./mistakes { Invalid, Mistake }
-import ./notation { Code, Flow, Link, Relation }
+import ./notation { Flow, Link, Relation }
 import ./order { Order }
 import ./references
+import ./syntax { Code }
 
 table LinkFault | reason: Str {
   later         | "it comes in a later speech"

@@ -1,4 +1,4 @@
-// The names that a flow file gives to speeches and sides.
+// The names that a flow file gives to speeches, sides and groups.
 import unicode
 
 // Names hold no punctuation that the note codes use.
@@ -6,6 +6,8 @@ pub fn is_valid(name: Str) -> Bool {
   letters = unicode.nfc(name).char_list()
   letters.size > 0 and letters.all(c => unicode.is_letter(c) or c.is_digit() or c == '_')
 }
+
+pub fn has_letter(word: Str) -> Bool { word.char_list().any(c => unicode.is_letter(c)) }
 
 // Two names are the same if their keys are, so 1ac is 1AC.
 pub fn key(name: Str) -> Text { unicode.name_key(name) }

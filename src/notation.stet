@@ -4,21 +4,12 @@ import ./mistakes { Invalid, Mistake, Mistakes }
 import ./names
 import ./order { Order }
 import ./strays
-
-// As in 1AC.3. The speech also gives the side, through the speaking order.
-pub data Code { speech: Text, number: Int }
-
-pub Code is Shown {
-  fn text(self) -> Text { "{@speech}.{@number}" }
-}
+import ./syntax { Code, Span }
 
 pub table Relation | verb: Str {
   answers          | "answer"
   repeats          | "repeat"
 }
-
-// As in 1AC.1-3, which includes both ends. A single code is a span of one.
-pub data Span { speech: Text, first: Int, last: Int } where first <= last
 
 pub type Target = span(Span) | group(Text)
 pub data Link { relation: Relation, target: Target }
@@ -48,14 +39,14 @@ pub fn parse(text: Str) -> Flow {
         message: "expected codes, a colon and text, as in '1NC.1 >1AC.2: no link'",
       }
 
-      match words(head) {
+      match syntax.words(head) {
         [keyword] if keyword.equals_no_case_ascii("order") => {
           if has_order_line { fail Invalid { message: "the order is given twice" } }
           has_order_line = true
           speaking_order = order.parse(body)
         }
         [keyword, ..] if keyword.equals_no_case_ascii("group") => {
-          groups.push(parse_group(line, words(head)[1..], body))
+          groups.push(parse_group(line, syntax.words(head)[1..], body))
         }
         codes => notes.push(parse_note(line, codes, body))
       }
@@ -69,7 +60,7 @@ pub fn parse(text: Str) -> Flow {
   }
 
   // Such a link would be lost without a word, and its point reported as dropped.
-  known = strays.Names(speaking_order, groups)
+  known = strays.Names(speaking_order, groups.map(group => group.name[..]))
   for note in notes {
     if known.find_link(note.text) is some(link) {
       message = "'{link}' is in the note's text: links go before the colon"
@@ -93,13 +84,8 @@ fn refuse_line_breaks(line: Str) {
   }
 }
 
-// Commas between codes are optional.
-pub fn words(text: Str) -> List<Str> {
-  unicode.split_where(text, c => c.is_space() or c == ',').filter(word => not word.is_empty())
-}
-
 fn parse_group(line: Int, heading: [Str], body: Str) -> Group {
-  members = words(body)
+  members = syntax.words(body)
   if heading is [name] and is_group_name(name) and not members.is_empty() {
     return Group { line, name, members: members.map(word => read_span(word)) }
   }
@@ -108,13 +94,11 @@ fn parse_group(line: Int, heading: [Str], body: Str) -> Group {
 }
 
 // A bare number, as in >1AC.1,3, is a slip and not a name.
-fn is_group_name(word: Str) -> Bool { names.is_valid(word) and has_letter(word) }
-
-fn has_letter(word: Str) -> Bool { word.char_list().any(c => unicode.is_letter(c)) }
+fn is_group_name(word: Str) -> Bool { names.is_valid(word) and names.has_letter(word) }
 
 fn parse_note(line: Int, codes: [Str], body: Str) -> Note {
   first = codes.first() else fail Invalid { message: "a note starts with its code, such as 1AC.1" }
-  code = parse_code(first)
+  code = syntax.parse_code(first)
     else fail Invalid { message: "can't read '{first}': a note's code looks like 1AC.1" }
 
   Note { line, code, links: parse_links(codes[1..]), text: unicode.trim(body) }
@@ -148,34 +132,12 @@ fn cut_sign(word: Str) -> (Relation?, Str) {
   (none, word)
 }
 
-const punctuation = ascii_set(".:;!?()[]")
-
-// Ordinary text, such as >50% or >1.5, isn't taken for a link.
-pub fn looks_like_link(word: Str) -> Bool {
-  (sign, rest) = cut_sign(word.trim_chars(punctuation))
-  sign is not none and parse_span(rest) is some(span) and has_letter(span.speech)
-}
-
 fn parse_target(word: Str) -> Target {
   if is_group_name(word) { :group(word) } else { :span(read_span(word)) }
 }
 
 fn read_span(word: Str) -> Span {
-  parse_span(word) else fail Invalid {
+  syntax.parse_span(word) else fail Invalid {
     message: "can't read '{word}': a point looks like 1AC.1, and a range like 1AC.1-3",
   }
-}
-
-fn parse_span(word: Str) -> Span? {
-  (start, end) = word.cut('-')
-  code = try parse_code(start)
-  last = if end is some(digits) { try digits.parse_digits(10) } else { code.number }
-  if last < code.number { return none }
-  Span { speech: code.speech, first: code.number, last }
-}
-
-fn parse_code(word: Str) -> Code? {
-  (speech, digits) = word.cut('.')
-  if not names.is_valid(speech) { return none }
-  Code { speech, number: try (try digits).parse_digits(10) }
 }

@@ -1,3 +1,4 @@
+import ./syntax { Code, Span }
 import ./tests/helpers { mistakes_in }
 
 fn note_from(line: Str) -> Note { parse("order: ld\n{line}").notes[0] }

@@ -1,6 +1,7 @@
 import random
-import ./tests/model
 import ./notation
+import ./syntax
+import ./tests/model
 
 // The proofs end with the outline, so they can't see a remark that's worded as if it were about
 // other notes.
@@ -11,8 +12,7 @@ test "a remark names just the notes that it stands for, unless it excuses only i
     codes = List.filled_by(round.notes.size, at => round.code(at).text())
     for listed in outline.of(round).flat_map(each => each.entries) {
       for said in listed.remarks {
-        named =
-          notation.words(remark(round, listed.note, said)).filter_map(word => codes.find(word))
+        named = syntax.words(remark(round, listed.note, said)).filter_map(word => codes.find(word))
         is_own_excuse = said.topic is :came_too_late and said.notes == [listed.note]
         expected: List<Size> = if is_own_excuse { [] } else { said.notes }
         expect named == expected.map(at => Int(at))
@@ -27,7 +27,7 @@ test "no report shows a note as grouped by an answer whose links left it out" (s
   codes = List.filled_by(round.notes.size, at => round.code(at).text())
   var listed = ""
   for line in render(round, outline.of(round)).lines() {
-    words = notation.words(line)
+    words = syntax.words(line)
     for at, word in words {
       if at == 0 and codes.has(word) { listed = word }
       if word == "(grouped)" {

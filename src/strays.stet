@@ -1,19 +1,19 @@
 // Finds a link that was written after a note's colon, where it would be taken for text.
 import unicode
 import ./names
-import ./notation { Group }
 import ./order { Order }
+import ./syntax
 
 // The keys of the names that a flow's links can use.
 pub type Names { speeches: Set<Text>, groups: Set<Text> }
 
-pub fn Names.new(order: Order?, groups: [Group]) -> Names {
+pub fn Names.new(order: Order?, groups: [Str]) -> Names {
   var speeches = Set<Text>()
   if order is some(known) {
     speeches.extend(known.speeches.map(speech => names.key(speech.name)))
   }
 
-  Names { speeches, groups: Set.of(groups.map(group => names.key(group.name))) }
+  Names { speeches, groups: Set.of(groups.map(name => names.key(name))) }
 }
 
 const signs = ascii_set(">^")
@@ -52,9 +52,9 @@ fn Names.find_by_signs(self, text: Str) -> Text? {
 
 // Finds what's written as it would be before the colon, even after a word, as in "warming >econ".
 fn Names.find_by_words(self, text: Str) -> Text? {
-  words = notation.words(text)
+  words = syntax.words(text)
   for at, word in words {
-    if notation.looks_like_link(word) { return word }
+    if looks_like_link(word) { return word }
 
     pieces = word.split_in(signs)
     for sign in 1..pieces.size {
@@ -103,4 +103,13 @@ const other_quotation_marks = "\"'`‚„⹂\u{301d}\u{301e}\u{301f}」』﹂﹄
 fn is_quotation_mark(c: Char) -> Bool {
   unicode.category(c) is :initial_punctuation | :final_punctuation
     or other_quotation_marks.chars.has(c)
+}
+
+const punctuation = ascii_set(".:;!?()[]")
+
+// Ordinary text, such as >50% or >1.5, isn't taken for a link.
+fn looks_like_link(word: Str) -> Bool {
+  word.trim_chars(punctuation).split_in(signs) is ["", rest]
+    and syntax.parse_span(rest) is some(span)
+    and names.has_letter(span.speech)
 }

@@ -1,5 +1,6 @@
 // These tests put a note's text together from parts, so they know what it is without reading it.
 import random
+import ./notation
 
 const words: List<Text> = ["no", "link", "é", "税", "7", "٣", "econ"]
 const spaces: List<Text> = [" ", "\t", "\u{a0}", "\u{3000}"]
