@@ -108,6 +108,16 @@ test "a word that is written like a link is one, with or without invisible chara
   }
 }
 
+test "a comma after a sign is only looked past in a plain link" {
+  expect is_refused(each("no link >, 1AC.1", ">, econ", "no:>,econ"))
+  expect not is_refused(each(">, (1AC.1)", ">(, 1AC.1", "->, econ", "no link (>, econ)"))
+}
+
+test "a code in an unknown speech is only a link if that's the whole of its word" {
+  expect is_refused(each("coal (^PM2.5).", "coal,^PM2.5-10, too"))
+  expect not is_refused(each("coal^PM2.5", "^ PM2.5", "^(PM2.5)", "^PM2.5x", "^PM2.5-1", ">2.5"))
+}
+
 test "an invisible letter still counts in a name that has one" {
   expect notation.parse("order: ld\ngroup a\u{3164}: 1AC.1\n1NC.1: >a\u{3164}") fails _
 }

@@ -13,8 +13,10 @@ pub Code is Shown {
 pub data Span { speech: Text, first: Int, last: Int } where first <= last
 
 // Commas between codes are optional.
+pub fn is_separator(c: Char) -> Bool { c.is_space() or c == ',' }
+
 pub fn words(text: Str) -> List<Str> {
-  unicode.split_where(text, c => c.is_space() or c == ',').filter(word => not word.is_empty())
+  unicode.split_where(text, is_separator).filter(word => not word.is_empty())
 }
 
 pub fn parse_span(word: Str) -> Span? {
