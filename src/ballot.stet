@@ -1,9 +1,9 @@
 // Decides what the ballot lists under each heading. The wording is left to report.stet.
 import ./coverage
-import ./disputes
 import ./graph { Graph }
 import ./history { History }
-import ./rules
+import ./proof/disputes
+import ./proof/rules
 
 pub type Heading = stands_for(Text) | let_go_by(Text) | too_late
 

@@ -2,7 +2,7 @@
 import ./mistakes { Invalid, Mistake }
 import ./notation { Flow }
 import ./order { Order }
-import ./references
+import ./proof/references
 import ./syntax { Code, Span }
 
 // A note's speech and number, and its position in `Flow.notes`.

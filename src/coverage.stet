@@ -1,9 +1,9 @@
 // Decides which notes were covered, and which were dropped.
 import ./graph { Graph }
 import ./lineage { Lineage }
-import ./responses { Responses }
 import ./order { Turn }
-import ./rules
+import ./proof/rules
+import ./responses { Responses }
 
 pub type Verdict =
   | covered

@@ -5,7 +5,7 @@ import ./links
 import ./mistakes { Mistake, Mistakes }
 import ./notation { Flow }
 import ./order { Order }
-import ./references
+import ./proof/references
 import ./syntax { Code }
 
 // Elsewhere, a note is identified by its position in `Graph.notes`.

@@ -3,7 +3,7 @@ import ./catalog { Catalog, Entry }
 import ./mistakes { Invalid, Mistake }
 import ./names
 import ./notation { Flow, Group, Target }
-import ./references
+import ./proof/references
 
 // The notes in each group, as positions in the catalog, by the key of its name.
 pub type Groups = Map<Text, List<Size>>

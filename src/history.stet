@@ -2,13 +2,13 @@
 //
 // The report asks whether a point was answered for one note. Here it's enough that it was answered
 // for any, and a note does that whenever it disputes the point, even if it leaves out a neighbor.
-// disputes.stet has the proof.
+// proof/disputes.stet has the proof.
 import ./coverage
-import ./disputes
 import ./graph { Graph }
 import ./lineage
 import ./order { Turn }
-import ./rules
+import ./proof/disputes
+import ./proof/rules
 
 // What became of a point that was dropped. Each list is in speaking order.
 pub data History {

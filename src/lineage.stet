@@ -4,7 +4,7 @@
 // If it answers something too, it may add a point of its own. A *point* here is always the note
 // that first made it.
 import ./graph { Graph, Note }
-import ./rules
+import ./proof/rules
 
 // A point, as it's made in one speech.
 pub data Mention { point: Size, speech: Size }

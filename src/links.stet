@@ -4,7 +4,7 @@ import ./groups { Groups }
 import ./mistakes { Invalid, Mistake }
 import ./notation { Flow, Link, Relation }
 import ./order { Order }
-import ./references
+import ./proof/references
 import ./syntax { Code }
 
 table LinkFault | reason: Str {

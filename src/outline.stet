@@ -2,7 +2,7 @@
 import ./coverage { Finding }
 import ./graph { Graph }
 import ./order { Turn }
-import ./rules
+import ./proof/rules
 
 pub type Heading = dropped_by(Text) | disallowed | covered | pending | last_word
 

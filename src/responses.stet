@@ -1,7 +1,7 @@
 // Files each response under the points that it goes to, and finds those that count for a note.
 import ./graph { Graph }
 import ./lineage { Lineage, Mention }
-import ./rules
+import ./proof/rules
 
 // The note `reply` responds by its own links to notes of `speech`, or else by what it repeats. So a
 // group is one response to a point, however many of its notes make that point.

@@ -1,10 +1,10 @@
 // What must never get past linking. These claims are worded without references.stet, so they would
 // catch a slip there, which the code's own claims would share.
-import ./graph
-import ./names
-import ./notation { Flow, Link, Note }
-import ./references
-import ./syntax { Span }
+import ../../graph
+import ../../names
+import ../../notation { Flow, Link, Note }
+import ../../syntax { Span }
+import ../references
 
 // Is the span written in the link, or in a group that the link names?
 spec fn cites(flow: Flow, link: Link, span: Span) -> Bool {

@@ -1,9 +1,9 @@
 // What the codes in a flow refer to, as terms for claims. None of this is built into the program.
 //
 // Here a note is known by its speech's position in the order, and its number in that speech.
-import ./names
-import ./notation { Flow, Group, Link, Note, Relation, Target }
-import ./syntax { Span }
+import ../names
+import ../notation { Flow, Group, Link, Note, Relation, Target }
+import ../syntax { Span }
 
 pub spec fn has_code(flow: Flow, note: Note, speech: Int, number: Int) -> Bool {
   flow.order.find(note.code.speech) is some(found)

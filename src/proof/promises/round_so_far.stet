@@ -1,9 +1,9 @@
 // Proves that the round so far never tells a coach something that the whole round takes back, by
 // comparing a round with the same round stopped after any speech.
-import ./coverage { Finding }
-import ./graph { Graph }
-import ./order { Turn }
-import ./rules
+import ../../coverage { Finding }
+import ../../graph { Graph }
+import ../../order { Turn }
+import ../rules
 
 // A note has the flags and the verdict that it will have at the end, unless it's pending. It's
 // only pending in a turn that has a speech to come, so none is once the last speech is given.

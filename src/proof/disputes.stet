@@ -1,8 +1,8 @@
 // Proves that the ballot needn't ask which of a point's notes were answered. It's enough to know
 // who *disputes* the point, by responding to any note that makes it.
-import ./graph { Graph }
-import ./lineage
-import ./order { Turn }
+import ../graph { Graph }
+import ../lineage
+import ../order { Turn }
 import ./rules
 
 pub spec fn is_due(graph: Graph, turn: Turn, point: Int) -> Bool {

@@ -1,11 +1,11 @@
 // Proves that a flagged link gains its side nothing, by comparing a round with the same round after
 // any of those links have been struck out.
-import ./coverage { Finding }
-import ./disputes
-import ./graph { Graph }
-import ./lineage
-import ./order { Turn }
-import ./rules
+import ../../coverage { Finding }
+import ../../graph { Graph }
+import ../../lineage
+import ../../order { Turn }
+import ../disputes
+import ../rules
 
 // Is `struck` the same round as `graph`, except that it may lack links that are flagged there?
 spec fn lacks_only_flagged_links(graph: Graph, struck: Graph) -> Bool {

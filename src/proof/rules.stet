@@ -1,6 +1,6 @@
 // The rules of the round, as terms for claims. None of this is built into the program.
-import ./graph { Graph }
-import ./order { Turn }
+import ../graph { Graph }
+import ../order { Turn }
 
 // A note makes the points of the notes that it repeats, and perhaps one of its own.
 pub spec fn makes(graph: Graph, note: Int, point: Int) -> Bool {

@@ -1,14 +1,14 @@
 // What must never happen to a debater. These claims would catch a slip in rules.stet, which the
 // code's own claims would share. They cover every finding that `coverage.judge` returns, since it's
 // proved to return only those that are `is_right`.
-import ./ballot
-import ./coverage { Finding }
-import ./disputes
-import ./graph { Graph }
-import ./history { History }
-import ./order { Turn }
-import ./outline { Heading, Section }
-import ./rules
+import ../../ballot
+import ../../coverage { Finding }
+import ../../graph { Graph }
+import ../../history { History }
+import ../../order { Turn }
+import ../../outline { Heading, Section }
+import ../disputes
+import ../rules
 
 // Nobody is charged with a drop in a turn that wasn't theirs, or that came before the point.
 pub proof fn drops_are_charged_to_the_other_side(graph: Graph, note: Size, finding: Finding) {
