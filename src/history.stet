@@ -8,6 +8,7 @@ import ./graph { Graph }
 import ./lineage
 import ./order { Turn }
 import ./proof/disputes
+import ./proof/lemmas
 import ./proof/rules
 
 // What became of a point that was dropped. Each list is in speaking order.
@@ -257,7 +258,7 @@ fn first_gap(graph: Graph, turns: [Turn], point: Size, makers: [Size], made_in: 
   prove every note: Size {
     if rules.makes(graph, note, point) { rules.makes(graph, point, point) }
   } by {
-    a_point_makes_itself(graph, note, point)
+    lemmas.a_point_makes_itself(graph, note, point)
   }
 
   made = Set.of(made_in)
@@ -300,16 +301,5 @@ proof fn a_point_is_due_after_each_turn_that_makes_it(
 
   prove every at, note in graph.notes {
     if rules.makes(graph, at, point) { made_in.has(turns[note.speech]) }
-  }
-}
-
-pub proof fn a_point_makes_itself(graph: Graph, note: Size, point: Size) {
-  require rules.makes(graph, note, point)
-  decreases note
-  claim rules.makes(graph, point, point)
-
-  if graph.notes[note].repeats.keys().first_where(other => rules.makes(graph, other, point))
-      is some(source) {
-    a_point_makes_itself(graph, source, point)
   }
 }

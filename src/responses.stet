@@ -1,6 +1,7 @@
 // Files each response under the points that it goes to, and finds those that count for a note.
 import ./graph { Graph }
 import ./lineage { Lineage, Mention }
+import ./proof/lemmas
 import ./proof/rules
 
 // The note `reply` responds by its own links to notes of `speech`, or else by what it repeats. So a
@@ -280,7 +281,7 @@ proof fn an_answer_is_filed(
     prove every other in graph.notes[reply].repeats {
       if rules.answers(graph, other, note, point) { lineage.disputes(graph, other, point) }
     } by {
-      rules.an_answer_has_a_target(graph, other, note, point)
+      lemmas.an_answer_has_a_target(graph, other, note, point)
     }
 
     prove responses[point].has(carried)

@@ -3,6 +3,7 @@
 import ../graph { Graph }
 import ../lineage
 import ../order { Turn }
+import ./lemmas
 import ./rules
 
 pub spec fn is_due(graph: Graph, turn: Turn, point: Int) -> Bool {
@@ -51,7 +52,7 @@ pub proof fn to_dispute_is_to_answer(graph: Graph, reply: Int, point: Int) {
   prove every note: Size {
     if rules.answers(graph, reply, note, point) { lineage.disputes(graph, reply, point) }
   } by {
-    rules.an_answer_has_a_target(graph, reply, note, point)
+    lemmas.an_answer_has_a_target(graph, reply, note, point)
   }
 }
 

@@ -1,6 +1,7 @@
 // The rules of the round, as terms for claims. None of this is built into the program.
 import ../graph { Graph }
 import ../order { Turn }
+import ./lemmas
 
 // A note makes the points of the notes that it repeats, and perhaps one of its own.
 pub spec fn makes(graph: Graph, note: Int, point: Int) -> Bool {
@@ -209,23 +210,4 @@ pub spec fn could_be_answered(graph: Graph, point: Int) -> Bool {
       graph.order.speeches[speech].side != graph.order.speeches[graph.notes[point].speech].side
         and not graph.order.is_final(speech)
     }
-}
-
-// Every answer goes back to a link to the point, which isn't to one of the note's neighbors.
-pub proof fn an_answer_has_a_target(graph: Graph, reply: Int, note: Int, point: Int) {
-  decreases reply
-  claim if answers(graph, reply, note, point) {
-    any target: Size {
-      responds_to(graph, reply, target)
-        and makes(graph, target, point)
-        and not are_neighbors(graph, target, note)
-    }
-  }
-
-  if not answers(graph, reply, note, point) or responds_to(graph, reply, note) { return }
-
-  if graph.notes[reply].repeats.keys().first_where(other => answers(graph, other, note, point))
-      is some(source) {
-    an_answer_has_a_target(graph, source, note, point)
-  }
 }

@@ -1,9 +1,11 @@
-// Proves that the round so far never tells a coach something that the whole round takes back, by
-// comparing a round with the same round stopped after any speech.
+// What --through shows, and that it never tells a coach something that the whole round takes back.
 import ../../coverage { Finding }
 import ../../graph { Graph }
 import ../../order { Turn }
+import ../../outline { Section }
+import ../lemmas
 import ../rules
+import ./listings
 
 // A note has the flags and the verdict that it will have at the end, unless it's pending. It's
 // only pending in a turn that has a speech to come, so none is once the last speech is given.
@@ -37,6 +39,67 @@ pub proof fn a_verdict_so_far_is_never_taken_back(
 
   turn = whole.order.next_turn(whole.notes[note].speech) else return
   a_cover_is_the_same(whole, speech, so_far, turn, note)
+}
+
+// A round that was stopped lists every note that had been made by then, and no other. Nor does any
+// remark name a later note.
+pub proof fn just_the_notes_so_far_appear(
+  whole: Graph,
+  speech: Size,
+  so_far: Graph,
+  sections: [Section],
+  note: Size,
+) {
+  require graph.is_stopped_after(whole, speech, so_far) and outline.is_true_to(so_far, sections)
+
+  spec is_made = note < whole.notes.size and whole.notes[note].speech <= speech
+  claim is_made == any section in sections {
+    any entry in section.entries { entry.note == note }
+  }
+
+  claim every section in sections {
+    every entry in section.entries {
+      every remark in entry.remarks {
+        if remark.notes.has(note) { is_made }
+      }
+    }
+  }
+
+  prove is_made == (note < so_far.notes.size)
+  if is_made {
+    listings.every_note_is_listed(so_far, sections, note)
+  } else {
+    prove every owner: Size {
+      every topic: outline.Topic { not outline.is_named(so_far, owner, topic, note) }
+    }
+  }
+}
+
+// Nobody is charged with a drop while they have a speech of that turn still to give.
+pub proof fn no_drop_is_in_a_speech_to_come(graph: Graph, section: Section, entry: outline.Entry) {
+  require outline.is_complete(graph, section) and section.entries.has(entry)
+  claim if section.heading is :dropped_by(_) and graph.through is some(last) {
+    entry.dropped_in is some(turn) and turn.last <= last
+  }
+}
+
+// If the other side hasn't spoken since a note was made, and has a speech to come, the note is
+// still to answer, unless it's only a disallowed response.
+pub proof fn a_note_waits_for_the_other_side(graph: Graph, note: Size, last: Size) {
+  require note < graph.notes.size and graph.through == last
+
+  spec speeches = graph.order.speeches
+  spec side = speeches[graph.notes[note].speech].side
+
+  require every since in graph.notes[note].speech..=last { speeches[since].side == side }
+
+  claim outline.belongs(graph, note, :pending)
+    == (not rules.is_disallowed(graph, note)
+      and any later in last + 1..speeches.size { speeches[later].side != side })
+
+  lemmas.every_note_makes_a_point(graph, note)
+  turn = graph.order.next_turn(graph.notes[note].speech) else return
+  prove turn.first > last and speeches[turn.first].side != side
 }
 
 // A final speech ends its turn, so all that a flag depends on has been said.
