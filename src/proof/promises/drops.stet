@@ -20,16 +20,6 @@ pub proof fn drops_are_charged_to_the_other_side(graph: Graph, note: Size, findi
   }
 }
 
-// Nobody is charged with dropping a note that they answered in that turn, alone or in a group,
-// unless they did so in their final speech.
-pub proof fn a_timely_answer_counts(graph: Graph, answer: Size, note: Size, finding: Finding) {
-  require answer < graph.notes.size and graph.notes[answer].answers.has(note)
-  require not rules.is_final(graph, answer) and coverage.is_right(graph, note, finding)
-  claim if finding.verdict is :dropped(turn) {
-    not turn.first <= graph.notes[answer].speech <= turn.last
-  }
-}
-
 // Every note that an answer links to, alone or in a group, is covered by that answer. It only has
 // to come in the next turn and before a final speech, and the note mustn't be disallowed.
 pub proof fn a_timely_answer_gets_the_credit(
@@ -131,7 +121,8 @@ pub proof fn a_point_left_out_is_dropped(graph: Graph, point: Size, turn: Turn, 
 }
 
 // A new point that nobody repeats is never covered, unless a link from before a final speech names
-// it. So neither an answer to its neighbors nor a last-minute one can hide its drop.
+// it. So neither an answer to its neighbors nor a last-minute one can hide its drop. Unlike the
+// claim above, this holds of a disallowed response too, and of a point that has no next turn.
 pub proof fn a_point_left_out_is_not_covered(graph: Graph, point: Size, finding: Finding) {
   require point < graph.notes.size and graph.notes[point].repeats.is_empty()
   require coverage.is_right(graph, point, finding)
