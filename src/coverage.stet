@@ -1,4 +1,5 @@
 // Decides which notes were covered, and which were dropped.
+import ./flags
 import ./graph { Graph }
 import ./lineage { Lineage }
 import ./order { Turn }
@@ -15,10 +16,10 @@ pub type Verdict =
 // What became of one note.
 pub data Finding {
   verdict: Verdict,
-  timely: List<Size> = [],      // The notes that answered it in the other side's next turn.
-  late: List<Size> = [],        // The notes that answered one of its missed points after that.
-  missed: List<Size> = [],      // The points that it makes, and that went unanswered in that turn.
-  disallowed: List<Size> = [],  // The notes to which it gives a new response in a final speech.
+  timely: List<Size> = [],   // The notes that answered it in the other side's next turn.
+  late: List<Size> = [],     // The notes that answered one of its missed points after that.
+  missed: List<Size> = [],   // The points that it makes, and that went unanswered in that turn.
+  flagged: List<Size> = [],  // The notes to which it gives a new response in a final speech.
 }
 
 // Does a finding have the verdict, the flags and the answers that the rules call for?
@@ -39,7 +40,7 @@ pub spec fn is_right(graph: Graph, note: Int, finding: Finding) -> Bool {
   is_verdict_right
     and (finding.verdict is :disallowed) == rules.is_disallowed(graph, note)
     and every target: Size {
-      finding.disallowed.has(target) == rules.is_new_response(graph, note, target)
+      finding.flagged.has(target) == rules.is_new_response(graph, note, target)
     }
 }
 
@@ -64,13 +65,9 @@ pub fn judge(graph: Graph) -> List<Finding> {
 
   lineages = lineage.trace_all(graph)
   given = responses.of(graph, lineages)
-  turns = graph.order.turns()
-  var findings = List<Finding>(), allowed: AllowedLinks = Map()
-  for at, note in graph.notes {
-    invariant findings.size == at and are_allowed(graph, allowed)
-
-    disallowed = new_responses(graph, lineages, given, edit allowed, at, turns[note.speech])
-    findings.push(judge_note(graph, lineages, given, at, disallowed))
+  var findings = List<Finding>()
+  for at, flagged in flags.of(graph, lineages, given) {
+    findings.push(judge_note(graph, lineages, given, at, flagged))
   }
 
   findings
@@ -82,19 +79,19 @@ fn judge_note(
   lineages: [Lineage],
   given: Responses,
   at: Size,
-  take disallowed: List<Size>,
+  take flagged: List<Size>,
 ) -> Finding {
   proved require at < graph.notes.size and every target: Size {
-    disallowed.has(target) == rules.is_new_response(graph, at, target)
+    flagged.has(target) == rules.is_new_response(graph, at, target)
   }
 
   proved require lineage.are_true_to(graph, lineages) and responses.is_true_to(graph, given)
   claim is_right(graph, at, result)
 
   note = graph.notes[at]
-  if is_disallowed(graph, at) { return Finding { verdict: :disallowed, disallowed } }
+  if is_disallowed(graph, at) { return Finding { verdict: :disallowed, flagged } }
 
-  turn = graph.order.next_turn(note.speech) else return Finding { verdict: :last_word, disallowed }
+  turn = graph.order.next_turn(note.speech) else return Finding { verdict: :last_word, flagged }
   var timely = Set<Size>(), late = Set<Size>(), missed = Set<Size>()
   points = lineages[at].makes
   for point in points {
@@ -156,7 +153,7 @@ fn judge_note(
     timely: in_speaking_order(timely),
     late: in_speaking_order(late),
     missed: in_speaking_order(missed),
-    disallowed,
+    flagged,
   }
 }
 
@@ -173,93 +170,6 @@ fn in_speaking_order(notes: Set<Size>) -> List<Size> {
   claim every note: Size { result.has(note) == notes.has(note) }
 
   notes.keys().sorted()
-}
-
-// For a turn and a target, the notes whose links to it are allowed in that turn's final speech.
-// They're found once for each target, since many notes may link to it.
-type AllowedLinks = Map<(Turn, Size), Set<Size>>
-
-spec fn is_allowed(graph: Graph, turn: Turn, reply: Size, target: Size) -> Bool {
-  rules.replies_to(graph, reply, target)
-    and graph.notes[reply].answers.has(target)
-    and rules.is_covered_in(graph, turn, target)
-}
-
-spec fn are_allowed(graph: Graph, allowed: AllowedLinks) -> Bool {
-  every key, replies in allowed {
-    every reply: Size { replies.has(reply) == is_allowed(graph, key.0, reply, key.1) }
-  }
-}
-
-// Lists the notes to which the one at `at` gives a new response in a final speech.
-fn new_responses(
-  graph: Graph,
-  lineages: [Lineage],
-  given: Responses,
-  edit allowed: AllowedLinks,
-  at: Size,
-  turn: Turn,
-) -> List<Size> {
-  proved require at < graph.notes.size and turn == graph.order.turn_of(graph.notes[at].speech)
-  proved require lineage.are_true_to(graph, lineages) and responses.is_true_to(graph, given)
-  proved require are_allowed(graph, allowed)
-  claim are_allowed(graph, allowed)
-  claim every target: Size {
-    result.has(target) == rules.is_new_response(graph, at, target)
-  }
-
-  note = graph.notes[at]
-  if not graph.order.is_final(note.speech) { return [] }
-
-  var targets = List<Size>()
-  for linked in note.answers {
-    invariant are_allowed(graph, allowed)
-    invariant every target: Size {
-      targets.has(target) == (not _rest.has(target) and rules.is_new_response(graph, at, target))
-    }
-
-    replies = allowed.get_or_insert_by((turn, linked), () => {
-      allowed_links_to(graph, lineages, given, turn, linked)
-    })
-
-    if not replies.has(at) { targets.push(linked) }
-  }
-
-  targets.sorted()
-}
-
-// Finds the notes that link to a note and answer one of its points, if `turn` answers all of them.
-fn allowed_links_to(
-  graph: Graph,
-  lineages: [Lineage],
-  given: Responses,
-  turn: Turn,
-  note: Size,
-) -> Set<Size> {
-  proved require note < graph.notes.size
-  proved require lineage.are_true_to(graph, lineages) and responses.is_true_to(graph, given)
-  claim every reply: Size { result.has(reply) == is_allowed(graph, turn, reply, note) }
-
-  var replies = Set<Size>()
-  points = lineages[note].makes
-  for point in points {
-    invariant every reply: Size {
-      replies.has(reply) == any done in points {
-        not _rest.has(done) and rules.answers(graph, reply, note, done)
-      }
-    }
-
-    invariant every done in points {
-      _rest.has(done) or rules.is_answered_in(graph, turn, note, done)
-    }
-
-    answers = responses.answers_to(graph, lineages, given, note, point)
-    if not answers.any(other => turn.has(graph.notes[other].speech)) { return Set() }
-    replies.add_all(answers)
-  }
-
-  prove every reply: Size { replies.has(reply) == rules.replies_to(graph, reply, note) }
-  replies.filter(reply => graph.notes[reply].answers.has(note))
 }
 
 // Was `turn` the first chance to answer a point, and a final speech, which allows no new response?

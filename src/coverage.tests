@@ -21,7 +21,7 @@ fn outcome(codes: Str, code: Str, through: Str? = none) -> Text {
 
   for other in finding.timely { summary.add(", by {round.code(other)}") }
   for other in finding.late { summary.add(", late {round.code(other)}") }
-  for other in finding.disallowed { summary.add(", new to {round.code(other)}") }
+  for other in finding.flagged { summary.add(", new to {round.code(other)}") }
   summary
 }
 

@@ -28,20 +28,20 @@ pub spec fn belongs(graph: Graph, note: Int, heading: Heading) -> Bool {
   if not 0 <= note < graph.notes.size { return false }
 
   next = graph.order.next_turn(graph.notes[note].speech)
-  is_allowed = not rules.is_disallowed(graph, note)
+  is_judged = not rules.is_disallowed(graph, note)
   match heading {
-    :dropped_by(side) => is_allowed
+    :dropped_by(side) => is_judged
       and next is some(turn)
       and not rules.is_covered_in(graph, turn, note)
       and rules.is_over(graph, turn)
       and graph.order.speeches[turn.first].side == side
     :disallowed => any target: Size { rules.is_new_response(graph, note, target) }
-    :covered => is_allowed and next is some(turn) and rules.is_covered_in(graph, turn, note)
-    :pending => is_allowed
+    :covered => is_judged and next is some(turn) and rules.is_covered_in(graph, turn, note)
+    :pending => is_judged
       and next is some(turn)
       and not rules.is_covered_in(graph, turn, note)
       and not rules.is_over(graph, turn)
-    :last_word => is_allowed and next is none
+    :last_word => is_judged and next is none
   }
 }
 
@@ -170,10 +170,10 @@ fn is_under(graph: Graph, note: Size, finding: Finding, heading: Heading) -> Boo
   proved require note < graph.notes.size and coverage.is_right(graph, note, finding)
   claim result == belongs(graph, note, heading)
 
-  prove if finding.disallowed.size > 0 { finding.disallowed.has(finding.disallowed[0]) }
+  prove if finding.flagged.size > 0 { finding.flagged.has(finding.flagged[0]) }
   match heading {
     :dropped_by(side) => finding.verdict is :dropped(turn) and graph.order.side(turn.first) == side
-    :disallowed => not finding.disallowed.is_empty()
+    :disallowed => not finding.flagged.is_empty()
     :covered => finding.verdict is :covered
     :pending => finding.verdict is :pending(_)
     :last_word => finding.verdict is :last_word
@@ -221,7 +221,7 @@ fn named_by(graph: Graph, note: Size, finding: Finding, topic: Topic) -> List<Si
   prove if finding.timely.size > 0 { finding.timely.has(finding.timely[0]) }
   match (topic, finding.verdict) {
     (:repeats, _) => graph.notes[note].repeats.keys().sorted()
-    (:new_response_to, _) => finding.disallowed
+    (:new_response_to, _) => finding.flagged
     (:covered_by, :covered) | (:in_part_by, :dropped(_) | :pending(_)) => finding.timely
     (:left_unanswered, :dropped(_) | :pending(_)) if not finding.timely.is_empty() => finding.missed
     (:later_by, :dropped(_)) => finding.late

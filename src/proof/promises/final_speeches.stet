@@ -37,8 +37,8 @@ pub proof fn a_carried_answer_counts(
     or not (picks_a_neighbor(graph, answer, extension)
       or picks_a_neighbor(graph, carrier, extension))
   spec covers = is_linked or (counts and not invites_a_response(graph, extension))
-  claim not of_carrier.disallowed.has(note)
-  claim if covers { not of_carrier.disallowed.has(extension) }
+  claim not of_carrier.flagged.has(note)
+  claim if covers { not of_carrier.flagged.has(extension) }
   claim if counts
       and graph.order.next_turn(graph.notes[extension].speech) is some(turn)
       and turn.first <= graph.notes[carrier].speech <= turn.last {
@@ -109,7 +109,7 @@ pub proof fn a_last_minute_answer_is_flagged(
   require rules.is_final(graph, answer) and graph.notes[answer].repeats.is_empty()
   require note < graph.notes.size
   require coverage.is_right(graph, answer, of_answer) and coverage.is_right(graph, note, of_note)
-  claim of_answer.disallowed.has(note) == graph.notes[answer].answers.has(note)
+  claim of_answer.flagged.has(note) == graph.notes[answer].answers.has(note)
   claim if of_note.verdict is :covered | :dropped(_) {
     not of_note.timely.has(answer) and not of_note.late.has(answer)
   }
@@ -131,12 +131,11 @@ pub proof fn a_link_is_flagged_unless_it_helps_to_cover(
   require graph.order.next_turn(graph.notes[note].speech) is some(turn)
     and turn.first <= graph.notes[answer].speech <= turn.last
   require coverage.is_right(graph, answer, of_answer) and coverage.is_right(graph, note, of_note)
-  claim of_answer.disallowed.has(note)
-    != (of_note.verdict is :covered and of_note.timely.has(answer))
+  claim of_answer.flagged.has(note) != (of_note.verdict is :covered and of_note.timely.has(answer))
 
   spec whole = graph.order.turn_of(graph.notes[answer].speech)
   prove graph.order.next_turn(graph.notes[note].speech) == whole
-  prove of_answer.disallowed.has(note)
+  prove of_answer.flagged.has(note)
     != (rules.replies_to(graph, answer, note) and rules.is_covered_in(graph, whole, note))
 }
 

@@ -19,9 +19,7 @@ pub proof fn a_verdict_so_far_is_never_taken_back(
 ) {
   require graph.is_stopped_after(whole, speech, so_far) and note < so_far.notes.size
   require coverage.is_right(so_far, note, early) and coverage.is_right(whole, note, at_the_end)
-  claim every target: Size {
-    early.disallowed.has(target) == at_the_end.disallowed.has(target)
-  }
+  claim every target: Size { early.flagged.has(target) == at_the_end.flagged.has(target) }
 
   claim if early.verdict is :pending(turn) {
     speech < turn.last < whole.order.speeches.size
