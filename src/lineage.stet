@@ -16,6 +16,17 @@ pub data Lineage {
   named: Set<Mention>,  // What's made by the notes that its own `>` links name, and where.
 }
 
+// The sets in a lineage that a repeat inherits.
+pub type Strand = makes | targets | disputes
+
+fn Lineage.get(self, strand: Strand) -> read Set<Size> {
+  match strand {
+    :makes => @makes
+    :targets => @targets
+    :disputes => @disputes
+  }
+}
+
 pub spec fn disputes(graph: Graph, note: Int, point: Int) -> Bool {
   opaque
   any target: Size {
@@ -59,9 +70,10 @@ fn trace_next(graph: Graph, earlier: [Lineage]) -> Lineage {
   claim is_true_to(graph, earlier.size, result)
 
   note = graph.notes[earlier.size]
-  var makes = made_by(earlier, note.repeats)
+  var makes = gather(earlier, note.repeats, :makes)
   if has_own_point(graph, earlier.size) { makes.add(earlier.size) }
-  var targets = targets_of(earlier, note.repeats), disputed = disputed_by(earlier, note.repeats)
+  var targets = gather(earlier, note.repeats, :targets)
+  var disputed = gather(earlier, note.repeats, :disputes)
 
   // These steps keep the proof's search short.
   prove every point: Size { makes.has(point) == rules.makes(graph, earlier.size, point) }
@@ -70,7 +82,7 @@ fn trace_next(graph: Graph, earlier: [Lineage]) -> Lineage {
   // In a final speech, a note responds only to what it carries forward, whatever else it names.
   if not graph.order.is_final(note.speech) {
     targets.add_all(note.answers)
-    disputed.add_all(made_by(earlier, note.answers))
+    disputed.add_all(gather(earlier, note.answers, :makes))
   }
 
   prove every target: Size {
@@ -95,34 +107,15 @@ fn has_own_point(graph: Graph, at: Size) -> Bool {
   graph.order.next_turn(note.speech) is some(turn) and not graph.order.is_final(turn.first)
 }
 
-fn made_by(lineages: [Lineage], notes: Set<Size>) -> Set<Size> {
-  claim every point: Size {
-    result.has(point) == any note in notes { lineages[note].makes.has(point) }
+// Returns the union of one strand of the notes' lineages.
+pub fn gather(lineages: [Lineage], notes: Set<Size>, strand: Strand) -> Set<Size> {
+  claim every item: Size {
+    result.has(item) == any note in notes { lineages[note].get(strand).has(item) }
   }
 
-  var points = Set<Size>()
-  for note in notes { points.add_all(lineages[note].makes) }
-  points
-}
-
-fn targets_of(lineages: [Lineage], notes: Set<Size>) -> Set<Size> {
-  claim every target: Size {
-    result.has(target) == any note in notes { lineages[note].targets.has(target) }
-  }
-
-  var targets = Set<Size>()
-  for note in notes { targets.add_all(lineages[note].targets) }
-  targets
-}
-
-pub fn disputed_by(lineages: [Lineage], notes: Set<Size>) -> Set<Size> {
-  claim every point: Size {
-    result.has(point) == any note in notes { lineages[note].disputes.has(point) }
-  }
-
-  var points = Set<Size>()
-  for note in notes { points.add_all(lineages[note].disputes) }
-  points
+  var items = Set<Size>()
+  for note in notes { items.add_all(lineages[note].get(strand)) }
+  items
 }
 
 fn mentions_in(graph: Graph, lineages: [Lineage], notes: Set<Size>) -> Set<Mention> {

@@ -111,7 +111,7 @@ fn by_point(graph: Graph, lineages: [Lineage]) -> List<List<Response>> {
     }
 
     prove graph.order.is_final(note.speech) == rules.is_final(graph, reply)
-    carried = lineage.disputed_by(lineages, note.repeats)
+    carried = lineage.gather(lineages, note.repeats, :disputes)
     file(edit responses, carried, Response { reply, speech: none })
 
     if graph.order.is_final(note.speech) { continue }
