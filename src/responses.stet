@@ -4,9 +4,13 @@ import ./lineage { Lineage, Mention }
 import ./proof/lemmas
 import ./proof/rules
 
-// The note `reply` responds by its own links to notes of `speech`, or else by what it repeats. So a
-// group is one response to a point, however many of its notes make that point.
-pub data Response { reply: Size, speech: Size? }
+// How a note comes to respond to a point.
+pub type Route =
+  | linked(speech: Size)  // By its own links, to notes of this speech that make the point.
+  | carried               // By repeating a note that responded to it.
+
+// A group is one response to a point, however many of its notes in one speech make that point.
+pub data Response { reply: Size, route: Route }
 
 pub data Responses {
   to_point: List<List<Response>>,  // For each point, the responses to it, in speaking order.
@@ -23,12 +27,11 @@ spec fn goes_to(graph: Graph, response: Response, point: Int) -> Bool {
   if response.reply >= graph.notes.size { return false }
 
   reply = graph.notes[response.reply]
-  if response.speech is some(speech) {
-    not rules.is_final(graph, response.reply) and any target in reply.answers {
+  match response.route {
+    :linked(speech) => not rules.is_final(graph, response.reply) and any target in reply.answers {
       graph.notes[target].speech == speech and rules.makes(graph, target, point)
     }
-  } else {
-    any other in reply.repeats { lineage.disputes(graph, other, point) }
+    :carried => any other in reply.repeats { lineage.disputes(graph, other, point) }
   }
 }
 
@@ -100,7 +103,7 @@ fn by_point(graph: Graph, lineages: [Lineage]) -> List<List<Response>> {
   claim are_filed_by_point(graph, result)
 
   var responses = List.filled(lineages.size, List<Response>())
-  for reply, note in graph.notes {
+  for reply in 0..lineages.size {
     invariant responses.size == lineages.size
     invariant every point in 0..responses.size { are_in_order(responses[point]) }
     invariant every point in 0..responses.size {
@@ -110,60 +113,40 @@ fn by_point(graph: Graph, lineages: [Lineage]) -> List<List<Response>> {
       }
     }
 
-    prove graph.order.is_final(note.speech) == rules.is_final(graph, reply)
-    carried = lineage.gather(lineages, note.repeats, :disputes)
-    file(edit responses, carried, Response { reply, speech: none })
-
-    if graph.order.is_final(note.speech) { continue }
-    mentions = lineages[reply].named
-    for mention in mentions {
+    routes = routes_from(graph, lineages, reply)
+    for count, (reached, route) in routes {
       invariant responses.size == lineages.size
       invariant every point in 0..responses.size { are_in_order(responses[point]) }
       invariant every point in 0..responses.size {
         every response: Response {
           responses[point].has(response)
-            == (response.reply <= reply
-              and not (response.reply == reply
-                and response.speech is some(speech)
-                and _rest.has(Mention { point, speech }))
-              and goes_to(graph, response, point))
+            == ((response.reply < reply and goes_to(graph, response, point))
+              or (response.reply == reply and routes[..count].has((point, response.route))))
         }
       }
 
-      responses[mention.point].push(Response { reply, speech: mention.speech })
+      responses[reached].push(Response { reply, route })
     }
   }
 
   responses
 }
 
-fn file(edit responses: List<List<Response>>, points: Set<Size>, new: Response) {
-  proved require every point in 0..responses.size {
-    are_in_order(responses[point]) and every response: Response {
-      if responses[point].has(response) { response.reply <= new.reply }
+// Lists the points that a note responds to, once for each route by which it does.
+fn routes_from(graph: Graph, lineages: [Lineage], reply: Size) -> List<(Size, Route)> {
+  proved require lineage.are_true_to(graph, lineages) and reply < graph.notes.size
+  claim every point: Size {
+    every route: Route {
+      result.has((point, route)) == goes_to(graph, Response { reply, route }, point)
     }
   }
 
-  claim responses.size == (old responses).size
-  claim every point in 0..responses.size { are_in_order(responses[point]) }
-  claim every point in 0..responses.size {
-    every response: Response {
-      responses[point].has(response)
-        == ((old responses)[point].has(response) or (response == new and points.has(point)))
-    }
-  }
+  note = graph.notes[reply]
+  prove graph.order.is_final(note.speech) == rules.is_final(graph, reply)
+  carried = lineage.gather(lineages, note.repeats, :disputes).map(point => (point, Route.carried))
+  if graph.order.is_final(note.speech) { return carried }
 
-  for made in points {
-    invariant every point in 0..responses.size {
-      every response: Response {
-        responses[point].has(response)
-          == ((old responses)[point].has(response)
-            or (response == new and points.has(point) and not _rest.has(point)))
-      }
-    }
-
-    responses[made].push(new)
-  }
+  carried + lineages[reply].named.map(mention => (mention.point, Route.linked(mention.speech)))
 }
 
 // Finds the notes that answer one of a note's points. A repeat comes after what it repeats, so one
@@ -202,18 +185,13 @@ pub fn answers_to(
     }
 
     proof a_response_that_reaches_answers(graph, response, note, point)
-    reaches_note = if response.speech is some(named) {
-      named != speech
-    } else {
-      graph.notes[reply].repeats.has_any(replies)
+    reaches_note = match response.route {
+      :linked(named) => named != speech  // A link to the note's own speech has to name it.
+      :carried => graph.notes[reply].repeats.has_any(replies)
     }
 
     prove reaches_note == reaches(graph, response, note, point)
-    if reaches_note
-        and (not passes_over(graph, lineages, reply, note, point)
-          or lineages[reply].targets.has(note)) {
-      replies.add(reply)
-    }
+    if reaches_note and not is_left_out(graph, lineages, reply, note, point) { replies.add(reply) }
   }
 
   prove every reply: Size {
@@ -223,6 +201,17 @@ pub fn answers_to(
   }
 
   replies
+}
+
+// The neighbor rule: a reply that passes a note over, for a neighbor that makes the same point,
+// doesn't answer that point for the note, unless it carries forward a link to that very note.
+fn is_left_out(graph: Graph, lineages: [Lineage], reply: Size, note: Size, point: Size) -> Bool {
+  proved require lineage.are_true_to(graph, lineages)
+  proved require reply < graph.notes.size and note < graph.notes.size
+  claim result
+    == (rules.passes_over(graph, reply, note, point) and not rules.responds_to(graph, reply, note))
+
+  passes_over(graph, lineages, reply, note, point) and not lineages[reply].targets.has(note)
 }
 
 fn passes_over(graph: Graph, lineages: [Lineage], reply: Size, note: Size, point: Size) -> Bool {
@@ -237,7 +226,7 @@ fn passes_over(graph: Graph, lineages: [Lineage], reply: Size, note: Size, point
 // Would the response answer the point for this note, if no other link passed the note over? A link
 // to the note's own speech answers only the notes that it names, so it's left to `links_to`.
 spec fn reaches(graph: Graph, response: Response, note: Int, point: Int) -> Bool {
-  if response.speech is some(named) {
+  if response.route is :linked(named) {
     return 0 <= note < graph.notes.size and named != graph.notes[note].speech
   }
 
@@ -276,7 +265,7 @@ proof fn an_answer_is_filed(
 
   if not rules.answers(graph, reply, note, point) or links_to(graph, reply, note) { return }
 
-  spec carried = Response { reply, speech: none }
+  spec carried = Response { reply, route: :carried }
   if reaches(graph, carried, note, point) {
     prove every other in graph.notes[reply].repeats {
       if rules.answers(graph, other, note, point) { lineage.disputes(graph, other, point) }
@@ -291,7 +280,7 @@ proof fn an_answer_is_filed(
 
     prove every named in graph.notes[reply].answers {
       if rules.makes(graph, named, point) {
-        responses[point].has(Response { reply, speech: graph.notes[named].speech })
+        responses[point].has(Response { reply, route: :linked(graph.notes[named].speech) })
       }
     }
   }
