@@ -2,7 +2,6 @@
 import ./coverage
 import ./graph { Graph }
 import ./history { History }
-import ./proof/disputes
 import ./proof/rules
 
 pub type Heading = stands_for(Text) | let_go_by(Text) | too_late

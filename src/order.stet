@@ -115,10 +115,20 @@ pub fn Order.turn_of(self, speech: Int) -> Turn {
     and (result.first == 0 or @side(result.first - 1) != @side(speech))
     and (result.last + 1 == @speeches.size or @side(result.last + 1) != @side(speech))
 
-  var first = speech, last = speech
+  var first = speech
   while first > 0 and @side(first - 1) == @side(speech) { first -= 1 }
+  Turn { first, last: @end_of_turn(speech) }
+}
+
+fn Order.end_of_turn(self, speech: Int) -> Int {
+  require 0 <= speech < @speeches.size
+  claim speech <= result < @speeches.size
+    and (every inside in speech..=result { @side(inside) == @side(speech) })
+    and (result + 1 == @speeches.size or @side(result + 1) != @side(speech))
+
+  var last = speech
   while last + 1 < @speeches.size and @side(last + 1) == @side(speech) { last += 1 }
-  Turn { first, last }
+  last
 }
 
 // Does the list have the turn of each speech? Then each turn is followed by the other side's next.
@@ -158,11 +168,8 @@ pub fn Order.next_turn(self, speech: Int) -> Turn? {
       and (turn.last + 1 == @speeches.size or @side(turn.last + 1) == @side(speech))
   }
 
-  var first = speech
-  while first < @speeches.size and @side(first) == @side(speech) { first += 1 }
+  first = @end_of_turn(speech) + 1
   if first == @speeches.size { return none }
 
-  var last = first
-  while last + 1 < @speeches.size and @side(last + 1) != @side(speech) { last += 1 }
-  Turn { first, last }
+  Turn { first, last: @end_of_turn(first) }
 }

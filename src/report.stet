@@ -86,7 +86,7 @@ fn remark(graph: Graph, note: Size, said: Remark) -> Text {
   match said.topic {
     :repeats => "repeats {codes(graph, said.notes)}"
     :new_response_to => "disallowed: new response to {codes(graph, said.notes)} in a final speech"
-    :covered_by => "covered by {responses(graph, note, said.notes)}"
+    :covered_by => "covered by {codes_marked_if_grouped(graph, note, said.notes)}"
     :in_part_by => "answered only in part by {codes(graph, said.notes)}"
     :left_unanswered => "left unanswered: {codes(graph, said.notes)}"
     :later_by => "answered later by {codes(graph, said.notes)}"
@@ -102,7 +102,7 @@ fn remark(graph: Graph, note: Size, said: Remark) -> Text {
 fn codes(graph: Graph, notes: [Size]) -> Text { notes.map(at => graph.code(at).text()).join(", ") }
 
 // An answer may cover a note that its group leaves out, as by an old answer that it carries.
-fn responses(graph: Graph, covered: Size, notes: [Size]) -> Text {
+fn codes_marked_if_grouped(graph: Graph, covered: Size, notes: [Size]) -> Text {
   notes
     .map(at => {
       named = graph.notes[at].answers
