@@ -180,18 +180,15 @@ fn is_in_name(c: Char) -> Bool {
   c == '_' or not (c.is_space() or unicode.is_punctuation_or_symbol(c))
 }
 
-fn is_wrapper(c: Char) -> Bool {
-  unicode.is_punctuation_or_symbol(c) and (is_opening_bracket(c) or is_quotation_mark(c))
-}
+fn is_wrapper(c: Char) -> Bool { is_opening_bracket(c) or is_quotation_mark(c) }
 
 fn is_opening_bracket(c: Char) -> Bool {
   unicode.category(c) is :open_punctuation and not is_quotation_mark(c)
 }
 
-// Unicode files these quotation marks with the brackets, or with other marks.
-const other_quotation_marks = "\"'`‚„⹂\u{301d}\u{301e}\u{301f}」』﹂﹄\u{ff02}\u{ff07}\u{ff63}"
-
+// Unicode files some quotation marks with the brackets, or with other marks.
 fn is_quotation_mark(c: Char) -> Bool {
   unicode.category(c) is :initial_punctuation | :final_punctuation
-    or other_quotation_marks.chars.has(c)
+    or c is '"' | '\'' | '`' | '‚' | '„' | '⹂' | '」' | '』' | '﹂' | '﹄'
+    or c is '\u{301d}'..='\u{301f}' | '\u{ff02}' | '\u{ff07}' | '\u{ff63}'
 }
