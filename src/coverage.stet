@@ -65,9 +65,11 @@ pub fn judge(graph: Graph) -> List<Finding> {
 
   lineages = lineage.trace_all(graph)
   given = responses.of(graph, lineages)
+  turns = graph.order.turns()
   var findings = List<Finding>()
-  for at, flagged in flags.of(graph, lineages, given) {
-    findings.push(judge_note(graph, lineages, given, at, flagged))
+  for at, flagged in take flags.of(graph, lineages, given) {
+    next = turns.get(turns[graph.notes[at].speech].last + 1)
+    findings.push(judge_note(graph, lineages, given, at, next, flagged))
   }
 
   findings
@@ -79,19 +81,20 @@ fn judge_note(
   lineages: [Lineage],
   given: Responses,
   at: Size,
+  next: Turn?,
   take flagged: List<Size>,
 ) -> Finding {
   proved require at < graph.notes.size and every target: Size {
     flagged.has(target) == rules.is_new_response(graph, at, target)
   }
 
+  proved require next == graph.order.next_turn(graph.notes[at].speech)
   proved require lineage.are_true_to(graph, lineages) and responses.is_true_to(graph, given)
   claim is_right(graph, at, result)
 
-  note = graph.notes[at]
   if is_disallowed(graph, at) { return Finding { verdict: :disallowed, flagged } }
 
-  turn = graph.order.next_turn(note.speech) else return Finding { verdict: :last_word, flagged }
+  turn = next else return Finding { verdict: :last_word, flagged }
   var timely = Set<Size>(), late = Set<Size>(), missed = Set<Size>()
   points = lineages[at].makes
   for point in points {
