@@ -143,10 +143,26 @@ fn routes_from(graph: Graph, lineages: [Lineage], reply: Size) -> List<(Size, Ro
 
   note = graph.notes[reply]
   prove graph.order.is_final(note.speech) == rules.is_final(graph, reply)
-  carried = lineage.gather(lineages, note.repeats, :disputes).map(point => (point, Route.carried))
+  points = lineage.gather(lineages, note.repeats, :disputes)
+  carried = points.map(point => (point, Route.carried))
+  prove every point: Size {
+    every route: Route {
+      carried.has((point, route)) == (route is :carried and points.has(point))
+    }
+  }
+
   if graph.order.is_final(note.speech) { return carried }
 
-  carried + lineages[reply].named.map(mention => (mention.point, Route.linked(mention.speech)))
+  mentions = lineages[reply].named
+  linked = mentions.map(mention => (mention.point, Route.linked(mention.speech)))
+  prove every point: Size {
+    every route: Route {
+      linked.has((point, route))
+        == (route is :linked(speech) and mentions.has(Mention { point, speech }))
+    }
+  }
+
+  carried + linked
 }
 
 // Finds the notes that answer one of a note's points. A repeat comes after what it repeats, so one
