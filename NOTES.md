@@ -13,10 +13,8 @@
 
 ## Other rules
 - A point that was new just before a final speech counts as dropped there, and the report says that no new response was allowed.
-- Every speech in the order is taken to have been given, or with `--through`, every one up to that speech. One with no notes drops all that it had to answer, and the report names it at the top.
 - With `--through`, the whole order still decides which speeches are final, and which repeats make a point of their own.
 - A flow's errors come before an unknown `--through` speech, and `--through` with `--ballot` is refused before the file is read.
-- A side with only one speech can't respond at all, since that speech is its final one.
 - A point with no links is allowed in a final speech. Only responses are disallowed there.
 - A note that repeats a point and adds a disallowed response is listed twice: under Disallowed, and under the verdict on what it repeats. It has the same remarks in both places, even while it's still to answer.
 - Leaving a neighbor out only affects that note. If it's extended in a later speech, a repeat of the grouped answer covers the extension, as any old answer to that point does.
@@ -25,5 +23,6 @@
 - Names of speeches, sides and groups are letters, digits and `_`, and ignore case. A mark that doesn't combine with its letter into one character is refused, so most Hindi and Thai words are. A group's name needs a letter, and its members are points and ranges, not other groups.
 - The order has exactly two sides. Notes' numbers may have gaps, but every number in a range has to exist.
 - In looking for a link after the colon, the invisible characters are those that Unicode calls default ignorable. Letters, digits, brackets and quotation marks may be of any script. A backtick is a quotation mark, and `<` isn't a bracket.
+- If a note's text holds several links, the error quotes the first that's written much as it would be before the colon, such as `>econ`, or else the first of any kind, such as `>(1AC.1)`. One that invisible characters don't hide goes ahead of one that they do, if both are of that plain kind.
 - Links are only checked once every line can be read. A range or a group gets one error for each use, at its first fault. A note or a group whose own code or name is refused has its links or members checked only once that's mended.
 - A line ends with LF or CR LF. Any other line break in the middle of one, such as a lone CR or U+2028, is an error, even in a comment. Other control characters from the file are shown as U+FFFD, and a tab in a note's text as a space.

@@ -1,13 +1,11 @@
 # debateflow
 
-Reads a debate flow, links its notes into an argument graph, and reports what each side dropped and in which speech.
+debateflow is a terminal command for debate coaches. It reads your notes on a round, and reports which arguments each side left unanswered, and in which speech.
 
-    stet build                           # writes tmp/main
-    tmp/main examples/carbon-tax.flow    # with no file, it reads standard input
-    tmp/main --ballot FILE               # just the drops that decide the round
-    tmp/main --through 2AC FILE          # the round as it stood when the 2AC ended
+Those notes are a *flow*: they track each argument from speech to speech. An argument is *dropped* when the other side passes up its next chance to answer it, and *covered* when they take that chance.
 
-That flow is
+## Getting a report
+This flow is in examples/carbon-tax.flow. `1AC.1` is the first note of the speech 1AC, `>` means "answers", and `^` means "repeats".
 
 ```
 # A Lincoln-Douglas round on a carbon tax.
@@ -30,7 +28,12 @@ order: ld
 2AR.1 ^1AR.1: The border fee answers that
 ```
 
-and its report begins
+From the top of this project, build the program and run it on that file:
+
+    stet build
+    tmp/main examples/carbon-tax.flow
+
+It prints this report:
 
 ```
 Order: 1AC 1NC 1AR 2NR 2AR
@@ -57,11 +60,34 @@ Covered: 5
       covered by 1NC.1 (grouped)
   1AC.2  Its revenue funds rebates
       covered by 1NC.1 (grouped)
-  ...
+  1NC.1  Industry just moves abroad
+      covered by 1AR.1
+  1AR.2  Extend emissions
+      repeats 1AC.1
+      covered by 2NR.1
+  2NR.1  Industry still moves abroad
+      repeats 1NC.1
+      covered by 2AR.1
+
+No speech left to answer: 1
+  2AR.1  The border fee answers that
+      repeats 1AR.1
 ```
 
+With no file, it reads standard input. It can also report on [the round so far](#the-round-so-far), or print a [ballot](#the-ballot) of the drops that decide the round.
+
+## The words that this page uses
+- A **note** is one line of a flow, for one thing that a speech said.
+- A **link** is a `>` or a `^` from a note to an earlier one, which is its *target*. To repeat a note is also called *extending* it.
+- A **point** is an argument, known by the note that first made it. A note that repeats others makes all of their points again.
+- A **turn** is all the speeches that one side gives in a row. It's usually one speech, but in policy debate the 2NC and the 1NR are one turn.
+- A **group** is several notes that are answered or repeated at once.
+- A note's **neighbors** are the other notes of its speech.
+- A side's **final speech** is the last one that it gives.
+- A link is **flagged** if it gives a new response in a final speech, which debate doesn't allow. The report lists its note under "Disallowed".
+
 ## Writing a flow
-A note is one line: its codes, a colon, and any text. Lines can be in any order, so you can go speech by speech or argument by argument.
+A note has its codes, a colon, and any text. Lines can be in any order, so you can go speech by speech or argument by argument.
 
 | Write | Meaning |
 |-|-|
@@ -76,25 +102,29 @@ A note is one line: its codes, a colon, and any text. Lines can be in any order,
 | `group econ: 1AC.1-2 1AC.5` | Names a group, for `>econ` or `^econ` |
 | `# text` | A comment |
 
-### A link after the colon
-Links go before the colon. One that's written after it would be lost, and pass for a drop, so it's an error. Text can't always be told from a link, so this is the rule:
-- Invisible characters are ignored. After a `>` or `^`, so are spaces, opening brackets and quotation marks.
-- If a code in one of the order's speeches comes next, it's an error, as in `no link >(1AC.1)`.
-- If a group's name comes next, it's an error when no letter or digit comes earlier in the text, as in `-> econ`, or an opening bracket lies between the last one and the sign, as in `no link (> econ)`.
-- It's also an error if the sign touches a group's name or ends the text's first word just before one, unless it's joined to a word, `-` or `=` on its left. So `warming >econ` and `no:> econ` are refused. So are `>, 1AC.1`, and a whole word that has a link's shape, whatever its speech, such as `>3AC.1` or `^PM2.5`.
+A link to a note that's missing, later, in the same speech or on the wrong side is an error. Errors go to standard error as `FILE:LINE: message`, and there's then no report.
 
-The rest is text, such as `warming > econ`, `(warming) > "econ"` and `tax->econ`. **That's the rule's limit:** `no link > econ` is text too, and so is a mistyped link such as `>ecno` or `>1AC1`. They get no warning, and the point that they were meant for may be reported as dropped.
+The program exits with 0 after a report or a ballot, 1 for errors in the flow, 2 for a wrong option or an unreadable file, 3 if the output couldn't be written, and 141 if its reader went away, as after `| head`.
+
+### A link after the colon
+Links go before the colon. One that's written after it would be lost, and pass for a drop, so it's an error too. Text can't always be told from a link, so the program ignores invisible characters, and takes a `>` or `^` sign for a link in just these cases:
+1. A code in one of the order's speeches comes next. Spaces may lie between, along with either commas, as in `>, 1AC.1`, or opening brackets and quotation marks, as in `no link >(1AC.1)`. A whole word that has a link's shape counts whatever its speech, such as `>3AC.1` or `^PM2.5`.
+2. The sign touches a group's name, as in `warming >econ`, or it ends the text's first word and that name comes next, as in `no:> econ`. Neither counts if the sign is joined to a word, `-` or `=` on its left.
+3. A group's name comes next, after any spaces, opening brackets and quotation marks, and the sign doesn't follow a word. That is, there's no letter or digit before it, as in `-> econ`, or none since an opening bracket, as in `no link (> econ)`.
+
+The rest is text, such as `warming > econ`, `(warming) > "econ"` and `tax->econ`.
 
 ## How it's judged
-- **Drops.** A note is dropped unless the other side answers it in their next turn. Speeches in a row by one side, such as the 2NC and 1NR, are one turn. A later answer to a point that was left unanswered is shown, and the drop stands. An answer is a point too, and can be dropped.
+- **Drops.** A note is dropped unless the other side answers it in their next turn. A later answer to a point that was left unanswered is shown, and the drop stands. An answer is a point too, and can be dropped.
 - **Repeats.** A repeat is the same point made again, and has to be answered again: by a link to it or to the same point in another speech, or by repeating an earlier answer. It carries forward the answers of the notes that it repeats. If it repeats several points, all of them need an answer.
 - **Repeating and answering at once.** A note with both `^` and `>` makes a point of its own, besides those that it repeats, so an old answer doesn't cover it. A link to the note or to a repeat of it does. It makes no such point in a final speech, or when the other side has only one speech left, since no new response would be allowed. So LD rounds and the policy 1AR have none.
 - **Neighbors.** If a note's `>` links name a note that makes some point, it doesn't answer that point for another note of the same speech that they leave out, by an old answer or by another link. The one exception is where it carries forward a link to that very note. This holds in final speeches too, and a later repeat carries only what the note did answer. A repeat with no `>` leaves nobody out.
-- **Final speeches.** In a side's last speech, a note answers only what it carries forward with `^`. A `>` link there is allowed if its own note carries an answer to at least one of the target's points, and its turn as a whole answers all of them. Any other response is disallowed: it covers nothing, and is owed no answer. That includes a response to a point that was new in the speech just before.
-- **Errors.** A link to a point that's missing, later, in the same speech or on the wrong side is an error, and so is one that's written after the colon. Errors go to standard error as `FILE:LINE: message`, and there's then no report.
+- **Final speeches.** In a final speech, a note answers only what it carries forward with `^`. A `>` link there is allowed if its own note carries an answer to at least one of the target's points, and its turn as a whole answers all of them. Any other is flagged as a disallowed response: it covers nothing, and is owed no answer. That includes a response to a point that was new in the speech just before.
 
 ## The round so far
-Between speeches, or to replay a round, `--through SPEECH` reports the round as it stood when that speech ended. For the flow above, `--through 1NC` gives
+Between speeches, or to replay a round, `--through SPEECH` reports the round as it stood when that speech ended.
+
+    tmp/main --through 1NC examples/carbon-tax.flow
 
 ```
 Order: 1AC 1NC 1AR 2NR 2AR
@@ -126,7 +156,9 @@ No speech left to answer: 0
 - The speech's name ignores case. One that isn't in the order is a wrong option, and so is `--through` with `--ballot`, since a ballot needs a finished round.
 
 ## The ballot
-A judge only counts a drop if the point is extended to the end. `--ballot` prints a ballot in place of the report, which lists each dropped point once, under the note that first made it. For the flow above, that's
+A judge only counts a drop if the point is extended to the end. `--ballot` prints a ballot in place of the report, which lists each dropped point once, under the note that first made it.
+
+    tmp/main --ballot examples/carbon-tax.flow
 
 ```
 Order: 1AC 1NC 1AR 2NR 2AR
@@ -157,9 +189,15 @@ Too late to answer: 1
 - **Too late.** A dropped point that was first made after the other side's last chance for a new response is only listed under "Too late to answer", kept or not.
 - **Answers.** "Answered earlier by" and "answered later by" name the notes that answer the point, for any note that makes it, before and after its first drop. They don't undo the drop, and a disallowed response is no answer.
 
-## Exit codes and speed
-It exits with 0 after a report or a ballot, 1 for errors in the flow, 2 for a wrong option or an unreadable file, 3 if the output couldn't be written, and 141 if its reader went away, as after `| head`.
+## Limits
+- **Only links count.** A new argument that's only in a note's text isn't noticed.
+- **Some links after the colon pass for text.** `no link > econ` does, and so does a mistyped one such as `>ecno` or `>1AC1`. They get no warning, and the point that they were meant for may be reported as dropped.
+- **Every turn owes answers to the one before it.** So a format that opens with a case from each side, such as Public Forum, charges the second speech with dropping whatever it doesn't answer of the first.
+- **A ballot needs a finished flow.** A speech with no notes is taken as silent, so it drops all that it had to answer and extends nothing. The only warning is a line at the top that names those speeches. The report treats them the same way, so use `--through` on a round that isn't over.
+- **A flagged link can turn a cover into a drop,** by leaving a neighbor out. In an LD round with `1NC.1 >1AC.1`, `1AR.1 ^1AC.1` and `1AR.2 ^1AC.1-2`, the note `2NR.1 ^1NC.1` covers 1AR.1. Add `>1AR.2` to it, which is flagged, and 1AR.1 is dropped, with no remark to say why.
+- **A side with only one speech can't respond at all,** since that speech is its final one.
 
+### Speed
 Time and memory grow in step with the number of notes while each note makes a few points and each point is in a few notes. The report is slow when many notes each make many points, and each of those has many answers: doubling such a flow takes ten to fifteen times as long. A thousand notes are enough for that, and so is a single wide note that many others extend. These times were measured:
 
 | Flow | Notes | Report | Ballot |
@@ -177,64 +215,35 @@ Time and memory grow in step with the number of notes while each note makes a fe
 
 `--through` takes up to as long as the report.
 
-## What's checked
-The proofs begin once the notes, groups and order have been read from the file. They end with the *outline* of the report or the ballot: its headings, the notes under each, and the notes that each remark names. They don't show that the program finishes, or how soon. Every rule goes by a note's links, so a new argument that's only in its text isn't noticed.
+## What's proved and what's only tested
+The proofs begin once the file's lines have been read. They end with the *outline* of the report or the ballot: its headings, the notes under each, and the notes that each remark names. Between those ends, these hold for every flow. Each file in [src/proof/promises](src/proof/promises) has the exact terms for its subject, and the rules of judging that they build on are in [rules.stet](src/proof/rules.stet).
+- **Links.** Each link goes to exactly the notes that it names. A flow with a link to a note that's missing, later, in the same speech or on the wrong side gets no report, and exit code 1 (bad_links.stet, and the claims in src/graph.stet and src/main.stet).
+- **Drops.** A note is dropped exactly when the other side's next turn is over, and has left one of its points unanswered. A `>` link from that turn, outside a final speech, covers every note that it names. Neither applies to a note that's only a disallowed response (drops.stet, and src/coverage.stet).
+- **Neighbors.** An answer that repeats nothing, and links only to a note's neighbors, never counts for that note (neighbors.stet).
+- **Final speeches.** A link is flagged exactly when the rule above disallows it, and a flagged link never turns a drop into a cover (final_speeches.stet, flagged_links.stet, and src/flags.stet).
+- **The report.** Every note is listed once under its verdict, each drop is charged to the right side and turn, and each remark stands for exactly the right notes (listings.stet, and src/outline.stet).
+- **The round so far.** No later note appears, and a note that isn't still to answer has the verdict that it has in the whole round (round_so_far.stet).
+- **The ballot.** A point stands exactly when it was dropped, wasn't too late to answer, and was kept to the end. Every drop on the ballot is a drop in the report, by the same side in the same turn (ballots.stet, and src/ballot.stet).
 
-**Proved of the links** (src/references.stet and src/faults.stet):
-- The graph has each of the flow's notes once, in speaking order, with its own text. A note's links go to exactly the notes that its codes, ranges and groups name: no member is lost, and no neighbor is taken in.
-- A flow that was read is refused exactly when it has one of these mistakes:
-  - a link to a point that's missing, later, in the same speech or on the wrong side
-  - a group that's missing or has a missing member
-  - a note in an unknown speech
-  - two notes with one code, or two groups with one name
-- A refused flow gets no report, and exit code 1. A `--through` speech that isn't in the order gets no report, and exit code 2. Otherwise standard output holds just the report or the ballot, and the exit code is 0 unless the write fails.
+These are only tested:
+- Reading the file and the options is tested, including which spellings count as one name, and catching a link after the colon.
+- The wording and the line of each error are tested. One mistake can hide another until it's mended.
+- Turning an outline into text is tested, including the counts, the order of the headings and remarks, and the "(grouped)" mark.
+- Tests show that shuffling a file's lines changes nothing, that damaged input doesn't crash the program, and that it finishes on large flows. Some positions in lists are checked as it runs, where a bug would stop it with exit code 101.
 
-**Proved of drops and covers** (src/rules.stet and src/fairness.stet). "The next turn" is the other side's. These rules leave aside a note that's only a disallowed response, which is neither dropped nor covered. With `--through`, read "still to answer" for "dropped" until that turn is over.
-- A note is dropped exactly when the next turn leaves one of its points unanswered.
-- A `>` link from the next turn, outside a final speech, covers every note that it names, alone or in a group.
-- A note that repeats nothing and gets no such link is dropped, whatever is said to its neighbors or in later speeches. The exception is one that's repeated before the next turn, since answering the repeat covers it.
-- Old answers don't cover a new one. A note with a `>` link is dropped if the next turn only repeats old answers, or links to other notes from that note's speech or before. This holds outside a final speech, while the other side has two speeches left.
-- A note with no `>` links answers only what the notes that it repeats did. So repeating a timely answer never makes a late one.
+The tests also compare whole reports, ballots and errors with those of a separate, plain model, on generated rounds.
 
-**Proved of a note that an answer leaves out**, on the same terms. Its neighbors are the other notes of its speech.
-- An answer that repeats nothing, and links only to the note's neighbors, never counts for the note. If the whole next turn is like that, the note is dropped.
-- Nor does an answer count if it names a neighbor that makes all of the note's points, unless it carries forward a link to the note itself.
-- If every note of the next turn leaves the note out, and names a neighbor that shares one particular point with it, that point is left unanswered and the note is dropped.
+## Working on the code
+Before you commit a change, run `stet prove --thorough` and then `stet test --thorough --scripts`.
 
-**Proved of final speeches** (src/fairness.stet and src/flags.stet):
-- A link is flagged exactly when "Final speeches" above disallows it. So a link to a note from the turn just before is allowed exactly when that note is covered with this answer's help, unless that note is itself only a disallowed response.
-- A note in a final speech answers only what the notes that it repeats did. If it repeats none, all of its links are flagged.
-- A final speech rescues nothing: each point of a covered note was answered outside a final speech, though perhaps for an earlier note that made it.
-- A flagged link never turns a drop into a cover: a covered note would still be covered if any or all of the flagged links were struck out.
-- An answer can be carried forward, even into a final speech. Say that `1NC.1 >1AC.1` is followed by `1AR.1 ^1AC.1` and, in the next turn, `2NR.1 ^1NC.1`. Then 2NR.1 is never flagged for a link to 1AC.1. It also covers 1AR.1, and may link to it, provided that:
-  - 1AR.1 repeats nothing else, and makes no point of its own
-  - neither 1NC.1 nor 2NR.1 leaves 1AR.1 out for a neighbor that shares a point with it
+| Where | What's there |
+|-|-|
+| src/*.stet | The code that runs, with its own claims. `notation` reads a flow, `graph` links it, `coverage` and `flags` judge it, `outline` or `ballot` arranges the result, and `report` words it |
+| src/*.tests | The tests of each module |
+| src/proof/ | Files that only prove, and never run: the terms that claims use, and lemmas |
+| src/proof/promises/ | The claims that a coach can rely on, with a file for each subject |
+| src/tests/ | Tests of the whole program, with a file for each subject, and the model |
+| test/ | Scripts that run the built program, on flows of up to 250,000 notes |
+| proofs/found/ | Long proofs that `stet prove` has saved |
 
-**Proved of the report's outline** (src/outline.stet):
-- Every note is listed once under its verdict. The only second listing is under Disallowed, for a repeat that adds a new response.
-- A drop is listed under the side that failed to answer, with the turn that it passed up.
-- "Covered by" names exactly the notes that answered in the next turn, and there's always one. "Answered later by" names exactly those that came after that turn and answered a point that it had left unanswered. The other remarks also appear exactly when they should, and stand for exactly the right notes.
-
-**Proved of the round so far** (src/fairness.stet and src/replay.stet):
-- Every note up to the `--through` speech is listed under its one verdict, as above. No later note is listed, or named in a remark.
-- A note is still to answer exactly when the other side's next turn is yet to come or to finish, and the note is neither covered nor only a disallowed response. It's never covered before they speak, or dropped before their turn is over.
-- If such a note has been answered in part, its remarks name exactly the turn's answers so far, and the points that they leave.
-- Any other note has the verdict that it has in the whole round, and every note has the same flags.
-- Without `--through`, no note is left out, and there's no "Still to answer" section.
-
-**Proved of the ballot** (src/ballot.stet and src/history.stet, with the terms in src/rules.stet):
-- A point stands for its side exactly when the other side dropped it, having had a chance for a new response, and its own side kept it to the end. Any other dropped point is let go or too late, as above. Each is listed once, in speaking order, and no other point is listed.
-- Each remark stands for exactly the right turns or notes.
-- Every drop on the ballot is a drop in the report, by the same side in the same turn, of a note that makes that point.
-- A turn doesn't drop a point if it has a `>` link, outside a final speech, to any note that makes the point.
-- Striking out flagged links changes none of the ballot's drops, except that a note that's left with no links becomes a point.
-
-**Only tested:**
-- Reading the file: its lines, codes and speaking order, which spellings count as one name, and catching a link after the colon or an unusual line break.
-- Printing the errors, each one's wording and line, and which mistakes are reported when there are several. One can hide another until it's mended.
-- That `--ballot` chooses the ballot, that `--through` passes on its speech, and that the two together exit with 2.
-- That the report through the last speech has the usual report's remarks.
-- Turning either outline into text and printing it. That includes the `Through:` line, the silent speeches, the counts, the "in 1NC" lines, the "(grouped)" mark, and the order of the headings and of the remarks and their codes.
-- That shuffling the file's lines changes nothing, and that no input crashes the program. Some positions in lists are checked at run time, where a bug would stop it with exit code 101.
-
-Whole reports, ballots and errors, and the report through each speech, are compared with a separate, plain model on generated rounds, which are shuffled and use the notation's different forms. A script runs the report and the ballot on an LD flow and on policy flows, each of about 250,000 notes, and `--through` on one of them. Another gives all three 10 s each on flows of 70 notes a speech, with many mixes of wide and narrow links. The rule for a link after the colon is tried on generated texts from both sides of it.
+The spec functions, the promises and the model each restate the rules in order to check the code. Keep them apart from it, however alike they look.
