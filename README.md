@@ -228,7 +228,7 @@ The proofs begin once the file's lines have been read. They end with the *outlin
 These are only tested:
 - Reading the file and the options is tested, including which spellings count as one name, and catching a link after the colon.
 - The wording and the line of each error are tested. One mistake can hide another until it's mended.
-- Turning an outline into text is tested, including the counts, the order of the headings and remarks, and the "(grouped)" mark.
+- Turning an outline into text is tested, including the lines at the top, the counts, the order of the headings, remarks and codes, and the "(grouped)" mark.
 - Tests show that shuffling a file's lines changes nothing, that damaged input doesn't crash the program, and that it finishes on large flows. Some positions in lists are checked as it runs, where a bug would stop it with exit code 101.
 
 The tests also compare whole reports, ballots and errors with those of a separate, plain model, on generated rounds.

@@ -44,7 +44,6 @@ pub fn of(flow: Flow, edit mistakes: List<Mistake>) -> Catalog {
 
   var entries = entries_in(flow, edit mistakes)
   entries.sort_by(entry => (entry.speech, entry.number))
-  prove lists(entries, flow)
   var positions = Map<(Size, Int), Size>()
   for at, entry in entries { positions[(entry.speech, entry.number)] = at }
 

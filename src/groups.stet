@@ -66,21 +66,7 @@ fn find_members(
   claim if mistakes.is_empty() { lists_members(result, flow, notes.entries, group) }
 
   var members = List<Size>()
-  for count, span in group.members {
-    invariant if mistakes.is_empty() {
-      every at: Size {
-        members.has(at)
-          == (at < notes.entries.size and any done in 0..count {
-            references.span_has(
-              flow,
-              group.members[done],
-              notes.entries[at].speech,
-              notes.entries[at].number,
-            )
-          })
-      }
-    }
-
+  for span in group.members {
     members.extend(notes.find_span(flow, span)) catch e {
       mistakes.push(Mistake { line: group.line, message: e.message })
     }

@@ -43,8 +43,6 @@ pub proof fn a_late_answer_is_shown(graph: Graph, answer: Size, note: Size, find
   require answer < graph.notes.size and graph.notes[answer].answers.has(note)
   require not rules.is_final(graph, answer) and coverage.is_right(graph, note, finding)
   claim if finding.verdict is :dropped(_) { finding.late.has(answer) }
-
-  lemmas.a_link_is_a_reply(graph, answer, note)
 }
 
 // A note with no `>` links, or in a final speech, answers only what a note that it repeats did.

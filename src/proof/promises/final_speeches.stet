@@ -135,6 +135,8 @@ pub proof fn a_link_is_flagged_unless_it_helps_to_cover(
 
   spec whole = graph.order.turn_of(graph.notes[answer].speech)
   prove graph.order.next_turn(graph.notes[note].speech) == whole
+
+  // The flag and the verdict are decided in that one turn, by the same two facts.
   prove of_answer.flagged.has(note)
     != (rules.replies_to(graph, answer, note) and rules.is_covered_in(graph, whole, note))
 }

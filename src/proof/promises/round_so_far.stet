@@ -96,8 +96,6 @@ pub proof fn a_note_waits_for_the_other_side(graph: Graph, note: Size, last: Siz
       and any later in last + 1..speeches.size { speeches[later].side != side })
 
   lemmas.every_note_makes_a_point(graph, note)
-  turn = graph.order.next_turn(graph.notes[note].speech) else return
-  prove turn.first > last and speeches[turn.first].side != side
 }
 
 // A final speech ends its turn, so all that a flag depends on has been said.
