@@ -102,7 +102,7 @@ A note has its codes, a colon, and any text. Lines can be in any order, so you c
 | `group econ: 1AC.1-2 1AC.5` | Names a group, for `>econ` or `^econ` |
 | `# text` | A comment |
 
-A link to a note that's missing, later, in the same speech or on the wrong side is an error. Errors go to standard error as `FILE:LINE: message`, and there's then no report.
+A link to a note that's missing, later, in the same speech or on the wrong side is an error. So is a note in an unknown speech, a group that's missing or has a missing member, and a code or a group's name that's defined twice. Errors go to standard error as `FILE:LINE: message`, and there's then no report.
 
 The program exits with 0 after a report or a ballot, 1 for errors in the flow, 2 for a wrong option or an unreadable file, 3 if the output couldn't be written, and 141 if its reader went away, as after `| head`.
 
